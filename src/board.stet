@@ -1,0 +1,39 @@
+// Draws a room from above.
+import extra/tui { Frame, Style }
+import ./plan { Spot }
+import ./vault { Vault }
+
+// A tile is five columns by two rows, which is nearly square and has room for a word.
+const tile_width = 5
+const tile_height = 2
+
+// Rooms are nine tiles by six, so that the whole game fits in 80 columns by 24 rows.
+pub const width = 9 * tile_width
+pub const height = 6 * tile_height
+
+const wall_style = Style { color: :numbered(239) }
+const floor_style = Style { dim: true }
+const clerk_style = Style { bold: true }
+
+pub fn draw(edit frame: Frame, vault: Vault) {
+  for y, row in vault.plan.rows {
+    for x, tile in row {
+      spot = Spot { x, y }
+      match tile {
+        :wall => put_tile(edit frame, spot, "▒▒▒▒▒", "▒▒▒▒▒", wall_style)
+        :floor => put_tile(edit frame, spot, "", "  ·", floor_style)
+      }
+    }
+  }
+
+  put_tile(edit frame, vault.clerk, " (\") ", " /▀\\ ", clerk_style)
+}
+
+fn put_tile(edit frame: Frame, spot: Spot, top: Str, bottom: Str, style: Style) {
+  put_half(edit frame, spot, 0, top, style)
+  put_half(edit frame, spot, 1, bottom, style)
+}
+
+fn put_half(edit frame: Frame, spot: Spot, half: Int, text: Str, style: Style) {
+  frame.put(spot.x * tile_width, spot.y * tile_height + half, text, style)
+}

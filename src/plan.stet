@@ -1,0 +1,25 @@
+// A room's floor plan, which never changes during play.
+
+pub table Direction | dx: Int | dy: Int {
+  north             | 0       | -1
+  east              | 1       | 0
+  south             | 0       | 1
+  west              | -1      | 0
+}
+
+// A column and a row, counted from the top left.
+pub data Spot { x: Int, y: Int }
+
+pub fn Spot.toward(self, direction: Direction) -> Spot {
+  Spot { x: @x + direction.dx, y: @y + direction.dy }
+}
+
+pub type Tile = wall | floor
+
+pub data Plan { rows: List<List<Tile>> }
+
+// Everything beyond the edge of the plan is wall.
+pub fn Plan.tile(self, spot: Spot) -> Tile {
+  row = @rows.get(spot.y) else return :wall
+  row.get(spot.x) else :wall
+}
