@@ -1,6 +1,7 @@
 // Draws a room from above.
 import extra/tui { Frame, Style }
 import ./plan { Spot }
+import ./things { Color, Thing }
 import ./vault { Vault }
 
 // A tile is five columns by two rows, which is nearly square and has room for a word.
@@ -15,6 +16,17 @@ const wall_style = Style { color: :numbered(239) }
 const floor_style = Style { dim: true }
 const clerk_style = Style { bold: true }
 
+table shade(color: Color) -> u8 {
+  :red  => 203
+  :blue => 75
+  :gold => 220
+  :jade => 78
+  :tan  => 180
+}
+
+// Colors are always named in words too, so the game can be played without them.
+pub fn ink(color: Color) -> Style { Style { color: :numbered(shade(color)) } }
+
 pub fn draw(edit frame: Frame, vault: Vault) {
   for y, row in vault.plan.rows {
     for x, tile in row {
@@ -26,7 +38,31 @@ pub fn draw(edit frame: Frame, vault: Vault) {
     }
   }
 
-  put_tile(edit frame, vault.clerk, " (\") ", " /▀\\ ", clerk_style)
+  for lying in vault.floor { draw_thing(edit frame, lying.spot, lying.thing) }
+  draw_clerk(edit frame, vault)
+}
+
+fn draw_thing(edit frame: Frame, spot: Spot, thing: Thing) {
+  match thing {
+    :item(item) => {
+      style = Style { ..ink(item.color), reverse: true }
+      put_tile(edit frame, spot, item.color.name.pad_end(4), item.kind.name.pad_end(4), style)
+    }
+    :bag(bag) => {
+      bottom = if bag.contents.is_empty() { "╰───╯" } else { "╰▄▄▄╯" }
+      put_tile(edit frame, spot, "╭┴{bag.letter}┴╮", bottom, ink(bag.color))
+    }
+  }
+}
+
+fn draw_clerk(edit frame: Frame, vault: Vault) {
+  put_tile(edit frame, vault.clerk, " (\") ", " /█\\ ", clerk_style)
+  if vault.hand is some(held) {
+    put_half(edit frame, vault.clerk, 1, " ({held.letter}) ", Style {
+      ..ink(held.color),
+      bold: true,
+    })
+  }
 }
 
 fn put_tile(edit frame: Frame, spot: Spot, top: Str, bottom: Str, style: Style) {

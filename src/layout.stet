@@ -1,21 +1,47 @@
 // Turns a drawing of a room into a Vault. Drawings are part of the program, so a mistake in one is
 // a panic.
 import ./plan { Plan, Spot, Tile }
-import ./vault { Vault }
+import ./things { Bag, Color, Item, Kind, Label, Thing }
+import ./vault { Lying, Vault }
 
-// In a drawing, # is a wall, a dot is bare floor and @ is the clerk.
-pub fn lay_out(drawing: Str) -> Vault {
-  var rows = List<List<Tile>>(), clerks = List<Spot>()
+pub fn item(color: Color, kind: Kind) -> Thing { :item(Item { color, kind }) }
+
+pub fn bag(letter: Char, color: Color, label: Label, take contents: List<Thing> = []) -> Thing {
+  :bag(Bag { letter, color, label, contents })
+}
+
+// In a drawing, # is a wall, a dot is bare floor and @ is the clerk. A capital is the one of `bags`
+// that has that letter, and a small letter is one of `items`.
+pub fn lay_out(drawing: Str, bags: [Thing] = [], items: [(Char, Thing)] = []) -> Vault {
+  var rows = List<List<Tile>>(), clerks = List<Spot>(), floor = List<Lying>()
   for y, line in drawing.lines() {
     var row = List<Tile>()
     for x, mark in line.char_list() {
-      if mark == '@' { clerks.push(Spot { x, y }) }
-      row.push(if mark == '#' { :wall } else { :floor })
+      spot = Spot { x, y }
+      var tile = Tile.floor
+      match mark {
+        '.' => {}
+        '#' => tile = :wall
+        '@' => clerks.push(spot)
+        'A'..='Z' => floor.push(Lying { spot, thing: lettered(bags, mark) })
+        else => floor.push(Lying { spot, thing: marked(items, mark) })
+      }
+
+      row.push(tile)
     }
 
     rows.push(row)
   }
 
   [clerk] = clerks else panic("a room has one clerk")
-  Vault.new(Plan { rows }, clerk)
+  Vault.new(Plan { rows }, clerk, floor)
+}
+
+fn lettered(bags: [Thing], letter: Char) -> Thing {
+  bags.first_where(thing => thing is :bag(it) and it.letter == letter) else panic("no bag {letter}")
+}
+
+fn marked(items: [(Char, Thing)], mark: Char) -> Thing {
+  (_, thing) = items.first_where(pair => pair.0 == mark) else panic("no item {mark}")
+  thing
 }

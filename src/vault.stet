@@ -1,21 +1,54 @@
 // The rules of a turn. This module knows nothing about the screen.
 import ./plan { Direction, Plan, Spot }
+import ./things { Bag, Item, Thing }
 
-pub type Action = walk(Direction)
+pub type Action =
+  | walk(Direction)
+  // Lifts the bag underfoot, puts down the one in hand, or both.
+  | exchange
+  // Swaps the labels of the bag in hand and the bag underfoot.
+  | swap_labels
 
 // Why an action can't be taken. A refused action takes no turn and changes nothing.
-pub type Refusal = wall
+pub type Refusal = wall | blocked(Item) | empty_handed | no_bag_underfoot
+
+// Something that happened in a turn.
+pub type Event = lifted(Bag) | put_down(Bag) | relabeled(held: Bag, other: Bag)
+
+// A thing on the floor. An item blocks its spot, but the clerk can stand over a bag.
+pub data Lying { spot: Spot, thing: Thing }
 
 // One room of the vault, as it stands between two turns.
-pub type Vault { pub readonly plan: Plan, pub readonly clerk: Spot }
+pub type Vault {
+  pub readonly plan: Plan,
+  pub readonly clerk: Spot,
+  pub readonly floor: List<Lying>,
+  pub readonly hand: Bag? = none,
+}
 
-pub fn Vault.new(take plan: Plan, clerk: Spot) -> Vault { Vault { plan, clerk } }
+pub fn Vault.new(take plan: Plan, clerk: Spot, take floor: List<Lying>) -> Vault {
+  Vault { plan, clerk, floor }
+}
 
 // Plays one turn, or fails with a Refusal.
-pub fn Vault.play(edit self, action: Action) {
+pub fn Vault.play(edit self, action: Action) -> List<Event> {
   match action {
-    :walk(direction) => @walk(direction)
+    :walk(direction) => {
+      @walk(direction)
+      []
+    }
+    :exchange => @exchange()
+    :swap_labels => [@swap_labels()]
   }
+}
+
+// Returns the bag that the clerk is standing over, and its position in `floor`.
+pub fn Vault.underfoot(self) -> (Size, Bag)? {
+  for at, lying in @floor {
+    if lying.spot == @clerk and lying.thing is :bag(bag) { return (at, bag) }
+  }
+
+  none
 }
 
 fn Vault.walk(edit self, direction: Direction) {
@@ -25,5 +58,37 @@ fn Vault.walk(edit self, direction: Direction) {
     :floor => {}
   }
 
+  for lying in @floor {
+    if lying.spot == target and lying.thing is :item(item) { fail Refusal.blocked(item) }
+  }
+
   @clerk = target
+}
+
+fn Vault.exchange(edit self) -> List<Event> {
+  found = @underfoot()
+  if found is none and @hand is none { fail Refusal.empty_handed }
+
+  var events = List<Event>()
+  if @hand.take() is some(held) {
+    events.push(:put_down(held))
+    @floor.push(Lying { spot: @clerk, thing: :bag(held) })
+  }
+
+  if found is some((at, bag)) {
+    events.push(:lifted(bag))
+    _ = @floor.remove(at)
+    @hand = bag
+  }
+
+  events
+}
+
+fn Vault.swap_labels(edit self) -> Event {
+  var held = @hand else fail Refusal.empty_handed
+  var (at, other) = @underfoot() else fail Refusal.no_bag_underfoot
+  swap(edit held.label, edit other.label)
+  @hand = held
+  @floor[at].thing = :bag(other)
+  :relabeled(held, other)
 }

@@ -3,7 +3,9 @@ import extra/term_ui as ui
 import extra/tui { Key, Style }
 import ./board
 import ./game { Game }
+import ./inventory
 import ./plan { Direction }
+import ./words
 
 // A panel's border takes a cell on each side.
 const border = 2
@@ -16,12 +18,25 @@ pub fn show(edit game: Game) {
     ui.panel("", width: :fixed(board.width + border), () => {
       ui.canvas((edit frame) => board.draw(edit frame, game.vault))
     })
+
+    ui.panel("Bags", width: :fill, () => inventory.show(game.vault))
   })
 
-  ui.spacer()
-  ui.label("←↑↓→ walk  q quit", style: Style { dim: true })
+  ui.column(height: :fill, () => show_news(game))
+  ui.label("←↑↓→ walk  Space lift/drop  x swap labels  q quit", style: Style { dim: true })
 
   handle_keys(edit game)
+}
+
+// Shows why an action was refused, or else the latest turn in which something happened.
+fn show_news(game: Game) {
+  if game.refusal is some(refusal) {
+    return ui.text(words.complaint(refusal), style: Style { color: :yellow })
+  }
+
+  at = game.turns.find_last_where(turn => not turn.events.is_empty()) else return
+  is_stale = at + 1 < game.turns.size
+  ui.text(game.turns[at].events.map(words.report).join(" "), style: Style { dim: is_stale })
 }
 
 fn handle_keys(edit game: Game) {
@@ -29,6 +44,8 @@ fn handle_keys(edit game: Game) {
     if walking_keys(direction).any(key => ui.is_pressed(key)) { game.play(:walk(direction)) }
   }
 
+  if ui.is_pressed(:char(' ')) { game.play(:exchange) }
+  if ui.is_pressed(:char('x')) { game.play(:swap_labels) }
   if ui.is_pressed(:char('q')) { ui.quit() }
 }
 

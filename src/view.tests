@@ -15,3 +15,17 @@ test "the arrows walk, and so do w, a, s and d" {
   _ = press(edit game, keys)
   expect game.vault.clerk == Spot { x, y }
 }
+
+test "the screen says where each bag is, and what the clerk did with it" {
+  var game = Game.new(0)
+  expect press(edit game, "dd").contains("A tan bag underfoot")
+  screen = press(edit game, " ")
+  expect screen.contains("A tan bag in hand")
+  expect screen.contains("You lift bag A, labeled “red things”.")
+}
+
+test "a refusal is explained, and takes no turn" {
+  var game = Game.new(0)
+  expect press(edit game, "x").contains("You need a bag.") and game.turns.is_empty()
+  expect not press(edit game, "d").contains("You need a bag.")
+}

@@ -1,0 +1,20 @@
+// Tests write their moves as the keys that a player would press.
+import ./vault { Action, Vault }
+
+pub fn action_of(key: Char) -> Action {
+  match key {
+    'w' => :walk(:north)
+    'd' => :walk(:east)
+    's' => :walk(:south)
+    'a' => :walk(:west)
+    ' ' => :exchange
+    'x' => :swap_labels
+    else => panic("{key} isn't a move")
+  }
+}
+
+// Fails if one of the moves is refused.
+pub fn after(take vault: Vault, keys: Str) -> Vault {
+  for key in keys.chars { _ = vault.play(action_of(key)) }
+  vault
+}

@@ -1,0 +1,38 @@
+// Everything that the game says about things and turns.
+import ./things { Item, Label }
+import ./vault { Event, Refusal }
+
+// Returns what's written on a label.
+pub fn wording(label: Label) -> Text {
+  match label {
+    :colored(color) => "{color.name} things"
+    :any_of(kind) => kind.plural
+    :bags => "bags"
+    :empty_bags => "empty bags"
+    :bags_holding(kind) => "bags holding {kind.singular}"
+    :bags_holding_no(kind) => "bags holding no {kind.name}"
+    :bags_holding_no_bag => "bags holding no bag"
+    :bags_not_holding_themselves => "bags not holding themselves"
+  }
+}
+
+pub fn quoted(label: Label) -> Text { "“{wording(label)}”" }
+
+pub fn item_name(item: Item) -> Text { "{item.color.name} {item.kind.name}" }
+
+pub fn report(event: Event) -> Text {
+  match event {
+    :lifted(bag) => "You lift bag {bag.letter}, labeled {quoted(bag.label)}."
+    :put_down(bag) => "You put down bag {bag.letter}."
+    :relabeled(held, other) => "Bag {held.letter} now says {quoted(held.label)}, and bag {other.letter} says {quoted(other.label)}."
+  }
+}
+
+pub fn complaint(refusal: Refusal) -> Text {
+  match refusal {
+    :wall => "That's a wall."
+    :blocked(item) => "The {item_name(item)} is in the way, and clerks may only handle bags."
+    :empty_handed => "You need a bag. Stand on one and press Space."
+    :no_bag_underfoot => "To swap labels, carry one bag and stand on another."
+  }
+}
