@@ -58,10 +58,8 @@ fn draw_thing(edit frame: Frame, spot: Spot, thing: Thing) {
 fn draw_clerk(edit frame: Frame, vault: Vault) {
   put_tile(edit frame, vault.clerk, " (\") ", " /█\\ ", clerk_style)
   if vault.hand is some(held) {
-    put_half(edit frame, vault.clerk, 1, " ({held.letter}) ", Style {
-      ..ink(held.color),
-      bold: true,
-    })
+    mouth = if vault.is_open { "\\_{held.letter}_/" } else { " ({held.letter}) " }
+    put_half(edit frame, vault.clerk, 1, mouth, Style { ..ink(held.color), bold: true })
   }
 }
 

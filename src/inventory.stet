@@ -7,7 +7,10 @@ import ./vault { Vault }
 import ./words
 
 pub fn show(vault: Vault) {
-  if vault.hand is some(held) { show_bag(held, "in hand", 0) }
+  if vault.hand is some(held) {
+    show_bag(held, if vault.is_open { "in hand, OPEN" } else { "in hand, shut" }, 0)
+  }
+
   for lying in vault.floor {
     if lying.thing is :bag(bag) {
       show_bag(bag, if lying.spot == vault.clerk { "underfoot" } else { "" }, 0)

@@ -8,6 +8,7 @@ pub fn action_of(key: Char) -> Action {
     's' => :walk(:south)
     'a' => :walk(:west)
     ' ' => :exchange
+    'e' => :open_or_shut
     'x' => :swap_labels
     else => panic("{key} isn't a move")
   }

@@ -14,6 +14,9 @@ pub fn Spot.toward(self, direction: Direction) -> Spot {
   Spot { x: @x + direction.dx, y: @y + direction.dy }
 }
 
+// An open bag reaches the clerk's own spot and the four beside it.
+pub fn Spot.reaches(self, other: Spot) -> Bool { (@x - other.x).abs() + (@y - other.y).abs() <= 1 }
+
 pub type Tile = wall | floor
 
 pub data Plan { rows: List<List<Tile>> }

@@ -27,3 +27,43 @@ pub data Item { color: Color, kind: Kind }
 pub data Bag { letter: Char, color: Color, label: Label, contents: List<Thing> = [] }
 
 pub type Thing = item(Item) | bag(Bag)
+
+// Something to look for among a bag's contents.
+pub type Sought = any_of(Kind) | item(Item) | bag(Char)
+
+fn Thing.answers_to(self, sought: Sought) -> Bool {
+  match self {
+    :item(item) => sought == :item(item) or sought == :any_of(item.kind)
+    :bag(bag) => sought == :bag(bag.letter)
+  }
+}
+
+// A bag holds whatever its inner bags hold, at any depth.
+pub fn Bag.holds(self, sought: Sought) -> Bool {
+  for thing in @contents {
+    if thing.answers_to(sought) { return true }
+    if thing is :bag(inner) and inner.holds(sought) { return true }
+  }
+
+  false
+}
+
+pub fn Label.describes(self, thing: Thing) -> Bool {
+  match thing {
+    :item(item) => self == :colored(item.color) or self == :any_of(item.kind)
+    :bag(bag) => @describes_bag(bag)
+  }
+}
+
+pub fn Label.describes_bag(self, bag: Bag) -> Bool {
+  match self {
+    :colored(color) => bag.color == color
+    :any_of(_) => false
+    :bags => true
+    :empty_bags => bag.contents.is_empty()
+    :bags_holding(kind) => bag.holds(:any_of(kind))
+    :bags_holding_no(kind) => not bag.holds(:any_of(kind))
+    :bags_holding_no_bag => bag.contents.all(thing => thing is :item(_))
+    :bags_not_holding_themselves => not bag.holds(:bag(bag.letter))
+  }
+}

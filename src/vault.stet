@@ -1,6 +1,6 @@
 // The rules of a turn. This module knows nothing about the screen.
 import ./plan { Direction, Plan, Spot }
-import ./things { Bag, Item, Thing }
+import ./things { Bag, Item, Label, Thing }
 
 pub type Action =
   | walk(Direction)
@@ -8,12 +8,20 @@ pub type Action =
   | exchange
   // Swaps the labels of the bag in hand and the bag underfoot.
   | swap_labels
+  | open_or_shut
 
 // Why an action can't be taken. A refused action takes no turn and changes nothing.
 pub type Refusal = wall | blocked(Item) | empty_handed | no_bag_underfoot
 
 // Something that happened in a turn.
-pub type Event = lifted(Bag) | put_down(Bag) | relabeled(held: Bag, other: Bag)
+pub type Event =
+  | lifted(Bag)
+  | put_down(Bag)
+  | relabeled(held: Bag, other: Bag)
+  | opened(Bag)
+  | shut(Bag)
+  // The bag is as it was before its meal.
+  | swallowed(by: Bag, meal: List<Thing>)
 
 // A thing on the floor. An item blocks its spot, but the clerk can stand over a bag.
 pub data Lying { spot: Spot, thing: Thing }
@@ -24,22 +32,20 @@ pub type Vault {
   pub readonly clerk: Spot,
   pub readonly floor: List<Lying>,
   pub readonly hand: Bag? = none,
+  // Only the bag in hand can be open.
+  pub readonly is_open: Bool = false,
 }
 
 pub fn Vault.new(take plan: Plan, clerk: Spot, take floor: List<Lying>) -> Vault {
   Vault { plan, clerk, floor }
 }
 
-// Plays one turn, or fails with a Refusal.
+// Plays one turn, or fails with a Refusal. The clerk acts, and then the open bag does. No action
+// changes what any bag holds, so labels are judged against the contents at the start of the turn.
 pub fn Vault.play(edit self, action: Action) -> List<Event> {
-  match action {
-    :walk(direction) => {
-      @walk(direction)
-      []
-    }
-    :exchange => @exchange()
-    :swap_labels => [@swap_labels()]
-  }
+  var events = @act(action)
+  if @feed() is some(event) { events.push(event) }
+  events
 }
 
 // Returns the bag that the clerk is standing over, and its position in `floor`.
@@ -49,6 +55,18 @@ pub fn Vault.underfoot(self) -> (Size, Bag)? {
   }
 
   none
+}
+
+fn Vault.act(edit self, action: Action) -> List<Event> {
+  match action {
+    :walk(direction) => {
+      @walk(direction)
+      []
+    }
+    :exchange => @exchange()
+    :swap_labels => [@swap_labels()]
+    :open_or_shut => [@open_or_shut()]
+  }
 }
 
 fn Vault.walk(edit self, direction: Direction) {
@@ -69,6 +87,7 @@ fn Vault.exchange(edit self) -> List<Event> {
   found = @underfoot()
   if found is none and @hand is none { fail Refusal.empty_handed }
 
+  @is_open = false
   var events = List<Event>()
   if @hand.take() is some(held) {
     events.push(:put_down(held))
@@ -91,4 +110,31 @@ fn Vault.swap_labels(edit self) -> Event {
   @hand = held
   @floor[at].thing = :bag(other)
   :relabeled(held, other)
+}
+
+fn Vault.open_or_shut(edit self) -> Event {
+  held = @hand else fail Refusal.empty_handed
+  @is_open = not @is_open
+  if @is_open { :opened(held) } else { :shut(held) }
+}
+
+// Gives the open bag its part of the turn.
+fn Vault.feed(edit self) -> Event? {
+  if not @is_open { return none }
+  held = try @hand
+  @swallow(held)
+}
+
+// Everything is judged before anything moves.
+fn Vault.swallow(edit self, held: Bag) -> Event? {
+  meal = @floor.filter(lying => is_prey(lying, @clerk, held.label)).map(lying => lying.thing)
+  if meal.is_empty() { return none }
+
+  @floor = @floor.filter(lying => not is_prey(lying, @clerk, held.label))
+  @hand = Bag { ..held, contents: held.contents + meal }
+  :swallowed(by: held, meal: meal)
+}
+
+fn is_prey(lying: Lying, clerk: Spot, label: Label) -> Bool {
+  clerk.reaches(lying.spot) and label.describes(lying.thing)
 }

@@ -1,6 +1,5 @@
 import ./layout { bag, item, lay_out }
 import ./moves { after }
-import ./things { Label }
 
 fn two_bags() -> Vault {
   lay_out("@AB.", [bag('A', :tan, :any_of(:key)), bag('B', :blue, :any_of(:hat))])
@@ -35,7 +34,37 @@ test "labels are swapped between the bag in hand and the bag underfoot" {
 
 test "an action needs its bags" {
   var vault = two_bags()
-  expect vault.play(each(:exchange, :swap_labels)) fails :empty_handed
+  expect vault.play(each(:exchange, :swap_labels, :open_or_shut)) fails :empty_handed
   vault = after(vault, "d ")
   expect vault.play(:swap_labels) fails :no_bag_underfoot
+}
+
+const hats_and_cups = [('h', item(:red, :hat)), ('c', item(:red, :cup)), ('b', item(:blue, :hat))]
+
+fn carried(vault: Vault) -> List<Thing> { vault.hand?.contents else panic("no bag is in hand") }
+
+test "an open bag swallows what fits beside the clerk, but nothing diagonal or farther off" {
+  room = lay_out("..hh\n@A.b\n..c.\n..h.", [bag('A', :tan, :colored(:red))], hats_and_cups)
+  vault = after(room, "d ed")
+  expect carried(vault) == [item(:red, :hat), item(:red, :cup)]
+  expect vault.floor.map(lying => (lying.spot.x, lying.spot.y)) == [(3, 0), (3, 1), (2, 3)]
+}
+
+test "a shut bag swallows nothing, and nor does one on the floor" {
+  room = lay_out("@A.\n..h", [bag('A', :tan, :colored(:red))], hats_and_cups)
+  expect carried(after(room, each("d d", "d eed", "d e  d"))) == []
+  expect after(room, "d d a").floor.size == 2
+}
+
+test "a swallowed bag keeps what it holds, which changes the labels that describe it" {
+  bags = [bag('A', :tan, :any_of(:hat)), bag('B', :blue, :bags_holding(:hat))]
+  room = lay_out("@ABh", bags, hats_and_cups)
+  expect carried(after(room, "dd e")) == []
+  expect carried(after(room, "d de e")) == [bag('A', :tan, :any_of(:hat), [item(:red, :hat)])]
+}
+
+test "a label that's swapped onto an open bag works at once" {
+  room =
+    lay_out("@ABh", [bag('A', :tan, :any_of(:cup)), bag('B', :blue, :any_of(:hat))], hats_and_cups)
+  expect carried(after(room, "d edx")) == [item(:red, :hat)]
 }

@@ -23,7 +23,9 @@ pub fn show(edit game: Game) {
   })
 
   ui.column(height: :fill, () => show_news(game))
-  ui.label("←↑↓→ walk  Space lift/drop  x swap labels  q quit", style: Style { dim: true })
+  ui.label("←↑↓→ walk  Space lift/drop  e open/shut  x swap labels  q quit", style: Style {
+    dim: true,
+  })
 
   handle_keys(edit game)
 }
@@ -45,6 +47,7 @@ fn handle_keys(edit game: Game) {
   }
 
   if ui.is_pressed(:char(' ')) { game.play(:exchange) }
+  if ui.is_pressed(:char('e')) { game.play(:open_or_shut) }
   if ui.is_pressed(:char('x')) { game.play(:swap_labels) }
   if ui.is_pressed(:char('q')) { ui.quit() }
 }

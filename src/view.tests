@@ -29,3 +29,10 @@ test "a refusal is explained, and takes no turn" {
   expect press(edit game, "x").contains("You need a bag.") and game.turns.is_empty()
   expect not press(edit game, "d").contains("You need a bag.")
 }
+
+test "a swallowing is explained by its label" {
+  var game = Game.new(0)
+  screen = press(edit game, "dd esass")
+  expect screen.contains("Bag A swallows the red hat, because its label says “red things”.")
+  expect screen.contains("in hand, OPEN") and screen.contains("│ red hat")
+}

@@ -1,5 +1,5 @@
 // Everything that the game says about things and turns.
-import ./things { Item, Label }
+import ./things { Item, Label, Thing }
 import ./vault { Event, Refusal }
 
 // Returns what's written on a label.
@@ -20,11 +20,28 @@ pub fn quoted(label: Label) -> Text { "“{wording(label)}”" }
 
 pub fn item_name(item: Item) -> Text { "{item.color.name} {item.kind.name}" }
 
+fn thing_name(thing: Thing) -> Text {
+  match thing {
+    :item(item) => "the {item_name(item)}"
+    :bag(bag) => "bag {bag.letter}"
+  }
+}
+
+// Joins names as in "a, b and c".
+fn series(names: [Text]) -> Text {
+  if names.size < 2 { return names.join("") }
+  last = names.size - 1
+  "{names[..last].join(", ")} and {names[last]}"
+}
+
 pub fn report(event: Event) -> Text {
   match event {
     :lifted(bag) => "You lift bag {bag.letter}, labeled {quoted(bag.label)}."
     :put_down(bag) => "You put down bag {bag.letter}."
     :relabeled(held, other) => "Bag {held.letter} now says {quoted(held.label)}, and bag {other.letter} says {quoted(other.label)}."
+    :opened(bag) => "You open bag {bag.letter}."
+    :shut(bag) => "You shut bag {bag.letter}."
+    :swallowed(bag, meal) => "Bag {bag.letter} swallows {series(meal.map(thing_name))}, because its label says {quoted(bag.label)}."
   }
 }
 
