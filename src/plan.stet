@@ -26,3 +26,19 @@ pub fn Plan.tile(self, spot: Spot) -> Tile {
   row = @rows.get(spot.y) else return :wall
   row.get(spot.x) else :wall
 }
+
+// Returns the floor that can be reached from `start`, nearest first and beginning with `start`.
+// Among spots that are equally near, the order is north, east, south and west.
+pub fn Plan.floor_around(self, start: Spot) -> List<Spot> {
+  var found: List<Spot> = [start], done = 0
+  while done < found.size {
+    for direction in Direction.all {
+      next = found[done].toward(direction)
+      if @tile(next) is :floor { found.push_unique(next) }
+    }
+
+    done += 1
+  }
+
+  found
+}

@@ -67,3 +67,5 @@ pub fn Label.describes_bag(self, bag: Bag) -> Bool {
     :bags_not_holding_themselves => not bag.holds(:bag(bag.letter))
   }
 }
+
+pub fn Bag.would_swallow_itself(self) -> Bool { @label.describes_bag(self) }

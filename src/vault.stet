@@ -22,6 +22,8 @@ pub type Event =
   | shut(Bag)
   // The bag is as it was before its meal.
   | swallowed(by: Bag, meal: List<Thing>)
+  // The bag is as it was before it spilled.
+  | spilled(Bag)
 
 // A thing on the floor. An item blocks its spot, but the clerk can stand over a bag.
 pub data Lying { spot: Spot, thing: Thing }
@@ -122,7 +124,7 @@ fn Vault.open_or_shut(edit self) -> Event {
 fn Vault.feed(edit self) -> Event? {
   if not @is_open { return none }
   held = try @hand
-  @swallow(held)
+  if held.would_swallow_itself() { @spill(held) } else { @swallow(held) }
 }
 
 // Everything is judged before anything moves.
@@ -137,4 +139,23 @@ fn Vault.swallow(edit self, held: Bag) -> Event? {
 
 fn is_prey(lying: Lying, clerk: Spot, label: Label) -> Bool {
   clerk.reaches(lying.spot) and label.describes(lying.thing)
+}
+
+// The bag falls shut, or it would spill again on every turn.
+fn Vault.spill(edit self, held: Bag) -> Event {
+  free = @free_spots()
+  for at, thing in held.contents {
+    // What's left when the floor is full lands in a heap at the clerk's feet.
+    @floor.push(Lying { spot: free.get(at) else @clerk, thing })
+  }
+
+  @hand = Bag { ..held, contents: [] }
+  @is_open = false
+  :spilled(held)
+}
+
+// Returns the bare floor around the clerk, nearest first.
+fn Vault.free_spots(self) -> List<Spot> {
+  @plan.floor_around(@clerk)
+    .filter(spot => spot != @clerk and @floor.all(lying => lying.spot != spot))
 }

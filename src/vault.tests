@@ -68,3 +68,36 @@ test "a label that's swapped onto an open bag works at once" {
     lay_out("@ABh", [bag('A', :tan, :any_of(:cup)), bag('B', :blue, :any_of(:hat))], hats_and_cups)
   expect carried(after(room, "d edx")) == [item(:red, :hat)]
 }
+
+const hat = item(:blue, :hat)
+const key = item(:gold, :key)
+
+fn lying_at(x: Int, y: Int, take thing: Thing) -> Lying { Lying { spot: Spot { x, y }, thing } }
+
+test "a bag that fits its own label spills and falls shut, and swallows nothing else" {
+  inner = bag('B', :tan, :bags, [key])
+  room = lay_out("...\n@Ah", [bag('A', :red, :colored(:red), [hat, inner])], hats_and_cups)
+  vault = after(room, "d e")
+  expect carried(vault) == [] and not vault.is_open
+  expect vault.floor
+    == [lying_at(2, 1, item(:red, :hat)), lying_at(1, 0, hat), lying_at(0, 1, inner)]
+}
+
+test "a spill doesn't pass through walls, and heaps up when the floor is full" {
+  vault = after(lay_out("@A#.", [bag('A', :red, :bags, [hat, key, hat])]), "d e")
+  expect vault.floor == [lying_at(0, 0, hat), lying_at(1, 0, key), lying_at(1, 0, hat)]
+}
+
+test "every bag in a heap can be lifted" {
+  heap = [hat, bag('B', :tan, :bags), bag('C', :tan, :bags)]
+  vault = after(lay_out("@A", [bag('A', :red, :bags, heap)]), "d e")
+  expect [" ", "  ", "   "].map(keys => after(vault, keys).hand?.letter) == ['B', 'C', 'A']
+}
+
+test "a bag that comes to fit its own label spills only on the next turn" {
+  room = lay_out("@A.B.", [bag('A', :tan, :bags_holding(:key)), bag('B', :blue, :bags, [key])])
+  fed = after(room, "d ed")
+  expect carried(fed).size == 1 and fed.is_open
+  expect carried(after(fed, "d")) == []
+  expect carried(after(fed, "edd")).size == 1
+}

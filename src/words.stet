@@ -1,5 +1,5 @@
 // Everything that the game says about things and turns.
-import ./things { Item, Label, Thing }
+import ./things { Bag, Item, Label, Thing }
 import ./vault { Event, Refusal }
 
 // Returns what's written on a label.
@@ -42,7 +42,12 @@ pub fn report(event: Event) -> Text {
     :opened(bag) => "You open bag {bag.letter}."
     :shut(bag) => "You shut bag {bag.letter}."
     :swallowed(bag, meal) => "Bag {bag.letter} swallows {series(meal.map(thing_name))}, because its label says {quoted(bag.label)}."
+    :spilled(bag) => "Bag {bag.letter} fits its own label, {quoted(bag.label)}, and would swallow itself. It spills {spillage(bag)} instead."
   }
+}
+
+fn spillage(bag: Bag) -> Text {
+  if bag.contents.is_empty() { "a little lint" } else { series(bag.contents.map(thing_name)) }
 }
 
 pub fn complaint(refusal: Refusal) -> Text {
