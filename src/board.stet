@@ -22,6 +22,7 @@ table shade(color: Color) -> u8 {
   :gold => 220
   :jade => 78
   :tan  => 180
+  :gray => 247
 }
 
 // Colors are always named in words too, so the game can be played without them.
@@ -50,7 +51,7 @@ fn draw_thing(edit frame: Frame, spot: Spot, thing: Thing) {
     }
     :bag(bag) => {
       bottom = if bag.contents.is_empty() { "╰───╯" } else { "╰▄▄▄╯" }
-      put_tile(edit frame, spot, "╭┴{bag.letter}┴╮", bottom, ink(bag.color))
+      put_tile(edit frame, spot, "╭┴{bag.letter}┴╮", bottom, ink(bag.color()))
     }
   }
 }
@@ -59,7 +60,7 @@ fn draw_clerk(edit frame: Frame, vault: Vault) {
   put_tile(edit frame, vault.clerk, " (\") ", " /█\\ ", clerk_style)
   if vault.hand is some(held) {
     mouth = if vault.is_open { "\\_{held.letter}_/" } else { " ({held.letter}) " }
-    put_half(edit frame, vault.clerk, 1, mouth, Style { ..ink(held.color), bold: true })
+    put_half(edit frame, vault.clerk, 1, mouth, Style { ..ink(held.color()), bold: true })
   }
 }
 

@@ -22,8 +22,8 @@ fn show_bag(bag: Bag, place: Str, depth: Size) {
   margin = "│ ".repeat(depth)
   line(margin, [
     Run {
-      text: "{bag.letter} {bag.color.name} bag",
-      style: Style { ..ink(bag.color), bold: true },
+      text: "{bag.letter} {bag.color().name} bag",
+      style: Style { ..ink(bag.color()), bold: true },
     },
     Run { text: " {place}", style: Style { bold: true } },
   ])

@@ -6,8 +6,8 @@ import ./vault { Lying, Vault }
 
 pub fn item(color: Color, kind: Kind) -> Thing { :item(Item { color, kind }) }
 
-pub fn bag(letter: Char, color: Color, label: Label, take contents: List<Thing> = []) -> Thing {
-  :bag(Bag { letter, color, label, contents })
+pub fn bag(letter: Char, cloth: Color, label: Label, take contents: List<Thing> = []) -> Thing {
+  :bag(Bag { letter, cloth, label, contents })
 }
 
 // In a drawing, # is a wall, a dot is bare floor and @ is the clerk. A capital is the one of `bags`

@@ -1,6 +1,9 @@
 // The lost property: items, and labeled bags that hold items and other bags.
 
-pub type Color = red | blue | gold | jade | tan
+pub type Color = red | blue | gold | jade | tan | gray
+
+// Every bag has the same lining.
+const lining = Color.gray
 
 pub table Kind | singular: Str | plural: Str {
   key          | "a key"       | "keys"
@@ -24,7 +27,17 @@ pub type Label =
 pub data Item { color: Color, kind: Kind }
 
 // No two bags in a room have the same letter.
-pub data Bag { letter: Char, color: Color, label: Label, contents: List<Thing> = [] }
+pub data Bag {
+  letter: Char,
+  cloth: Color,
+  label: Label,
+  contents: List<Thing> = [],
+  is_inside_out: Bool = false,
+}
+
+pub fn Bag.color(self) -> Color {
+  if @is_inside_out { lining } else { @cloth }
+}
 
 pub type Thing = item(Item) | bag(Bag)
 
@@ -57,7 +70,7 @@ pub fn Label.describes(self, thing: Thing) -> Bool {
 
 pub fn Label.describes_bag(self, bag: Bag) -> Bool {
   match self {
-    :colored(color) => bag.color == color
+    :colored(color) => bag.color() == color
     :any_of(_) => false
     :bags => true
     :empty_bags => bag.contents.is_empty()
@@ -69,3 +82,9 @@ pub fn Label.describes_bag(self, bag: Bag) -> Bool {
 }
 
 pub fn Bag.would_swallow_itself(self) -> Bool { @label.describes_bag(self) }
+
+// The label calls for the bag to swallow itself, but wouldn't describe it once it had.
+pub fn Bag.contradicts_itself(self) -> Bool {
+  gorged = Bag { ..self, contents: @contents + [:bag(self)] }
+  @would_swallow_itself() and not gorged.would_swallow_itself()
+}

@@ -26,3 +26,19 @@ test "holding goes to any depth" {
   expect described(:bags_holding(:key)) == "--yy" and described(:bags_holding(:hat)) == "---y"
   expect described(:bags_holding_no(:key)) == "-y--" and described(:bags_holding_no(:hat)) == "-yy-"
 }
+
+test "a label contradicts itself if swallowing the bag would make it false" {
+  (label, contents, contradicts) = each(
+    (Label.bags_not_holding_themselves, [nest], true),
+    (Label.bags_holding_no_bag, [red_key], true),
+    (Label.bags_holding_no_bag, [empty], false),
+    (Label.empty_bags, [red_key], false),
+    (Label.bags, [red_key], false),
+    (Label.colored(:red), [red_key], false),
+    (Label.bags_holding(:key), [red_key], false),
+    (Label.bags_holding_no(:hat), [red_key], false),
+  )
+  expect Bag { letter: 'Z', cloth: :red, label, contents }.contradicts_itself() == contradicts
+}
+
+expect Bag { letter: 'Z', cloth: :red, label: :empty_bags }.contradicts_itself()

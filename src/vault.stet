@@ -20,10 +20,10 @@ pub type Event =
   | relabeled(held: Bag, other: Bag)
   | opened(Bag)
   | shut(Bag)
-  // The bag is as it was before its meal.
+  // In these three, the bag is as it was when its label was judged.
   | swallowed(by: Bag, meal: List<Thing>)
-  // The bag is as it was before it spilled.
   | spilled(Bag)
+  | everted(Bag)
 
 // A thing on the floor. An item blocks its spot, but the clerk can stand over a bag.
 pub data Lying { spot: Spot, thing: Thing }
@@ -149,9 +149,10 @@ fn Vault.spill(edit self, held: Bag) -> Event {
     @floor.push(Lying { spot: free.get(at) else @clerk, thing })
   }
 
-  @hand = Bag { ..held, contents: [] }
+  everts = held.contradicts_itself()
+  @hand = Bag { ..held, contents: [], is_inside_out: held.is_inside_out != everts }
   @is_open = false
-  :spilled(held)
+  if everts { :everted(held) } else { :spilled(held) }
 }
 
 // Returns the bare floor around the clerk, nearest first.

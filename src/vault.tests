@@ -101,3 +101,19 @@ test "a bag that comes to fit its own label spills only on the next turn" {
   expect carried(after(fed, "d")) == []
   expect carried(after(fed, "edd")).size == 1
 }
+
+test "a contradiction turns a bag inside out and spills it, and another turns it back" {
+  var vault =
+    after(lay_out("@A.", [bag('A', :red, :bags_not_holding_themselves, [hat, key])]), "d ")
+  expect vault.play(:open_or_shut) is [:opened(_), :everted(_)]
+  expect vault.floor == [lying_at(2, 0, hat), lying_at(0, 0, key)]
+  expect vault.hand?.color() == :gray and not vault.is_open
+  expect after(vault, "e").hand?.color() == :red
+}
+
+test "a bag that's inside out is no longer the color of its cloth" {
+  room =
+    lay_out("@ABh", [bag('A', :red, :empty_bags), bag('B', :tan, :colored(:red))], hats_and_cups)
+  expect carried(after(room, "d dxe")) == []
+  expect carried(after(room, "d edxe")) == [item(:red, :hat)]
+}

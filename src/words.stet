@@ -43,6 +43,10 @@ pub fn report(event: Event) -> Text {
     :shut(bag) => "You shut bag {bag.letter}."
     :swallowed(bag, meal) => "Bag {bag.letter} swallows {series(meal.map(thing_name))}, because its label says {quoted(bag.label)}."
     :spilled(bag) => "Bag {bag.letter} fits its own label, {quoted(bag.label)}, and would swallow itself. It spills {spillage(bag)} instead."
+    :everted(bag) => {
+      side = if bag.is_inside_out { "right side out" } else { "inside out" }
+      "Bag {bag.letter} fits its own label, {quoted(bag.label)}, unless it swallows itself. The contradiction turns it {side}, spilling {spillage(bag)}."
+    }
   }
 }
 
