@@ -1,5 +1,6 @@
 // Turns a drawing of a room into a Vault. Drawings are part of the program, so a mistake in one is
 // a panic.
+import ./inspector { Inspector }
 import ./plan { Plan, Spot, Tile }
 import ./things { Bag, Color, Item, Kind, Label, Thing }
 import ./vault { Lying, Vault }
@@ -11,8 +12,13 @@ pub fn bag(letter: Char, cloth: Color, label: Label, take contents: List<Thing> 
 }
 
 // In a drawing, # is a wall, a dot is bare floor and @ is the clerk. A capital is the one of `bags`
-// that has that letter, and a small letter is one of `items`.
-pub fn lay_out(drawing: Str, bags: [Thing] = [], items: [(Char, Thing)] = []) -> Vault {
+// that has that letter, a small letter is one of `items`, and 1 is the first of `inspectors`.
+pub fn lay_out(
+  drawing: Str,
+  bags: [Thing] = [],
+  items: [(Char, Thing)] = [],
+  inspectors: [Inspector] = [],
+) -> Vault {
   var rows = List<List<Tile>>(), clerks = List<Spot>(), floor = List<Lying>()
   for y, line in drawing.lines() {
     var row = List<Tile>()
@@ -23,6 +29,7 @@ pub fn lay_out(drawing: Str, bags: [Thing] = [], items: [(Char, Thing)] = []) ->
         '.' => {}
         '#' => tile = :wall
         '@' => clerks.push(spot)
+        '1'..='9' => tile = :checkpoint(inspectors[Int(mark) - Int('1')])
         'A'..='Z' => floor.push(Lying { spot, thing: lettered(bags, mark) })
         else => floor.push(Lying { spot, thing: marked(items, mark) })
       }

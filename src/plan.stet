@@ -1,4 +1,5 @@
 // A room's floor plan, which never changes during play.
+import ./inspector { Inspector }
 
 pub table Direction | dx: Int | dy: Int {
   north             | 0       | -1
@@ -17,7 +18,7 @@ pub fn Spot.toward(self, direction: Direction) -> Spot {
 // An open bag reaches the clerk's own spot and the four beside it.
 pub fn Spot.reaches(self, other: Spot) -> Bool { (@x - other.x).abs() + (@y - other.y).abs() <= 1 }
 
-pub type Tile = wall | floor
+pub type Tile = wall | floor | checkpoint(Inspector)
 
 pub data Plan { rows: List<List<Tile>> }
 
@@ -27,8 +28,9 @@ pub fn Plan.tile(self, spot: Spot) -> Tile {
   row.get(spot.x) else :wall
 }
 
-// Returns the floor that can be reached from `start`, nearest first and beginning with `start`.
-// Among spots that are equally near, the order is north, east, south and west.
+// Returns the floor that can be reached from `start` without passing a checkpoint, nearest first
+// and beginning with `start`. Among spots that are equally near, the order is north, east, south
+// and west.
 pub fn Plan.floor_around(self, start: Spot) -> List<Spot> {
   var found: List<Spot> = [start], done = 0
   while done < found.size {
@@ -41,4 +43,8 @@ pub fn Plan.floor_around(self, start: Spot) -> List<Spot> {
   }
 
   found
+}
+
+pub fn Plan.inspectors(self) -> List<Inspector> {
+  @rows.flat_map(row => row.filter_map(tile => if tile is :checkpoint(it) { it } else { none }))
 }

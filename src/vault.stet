@@ -1,4 +1,5 @@
 // The rules of a turn. This module knows nothing about the screen.
+import ./inspector { Inspector }
 import ./plan { Direction, Plan, Spot }
 import ./things { Bag, Item, Label, Thing }
 
@@ -11,7 +12,13 @@ pub type Action =
   | open_or_shut
 
 // Why an action can't be taken. A refused action takes no turn and changes nothing.
-pub type Refusal = wall | blocked(Item) | empty_handed | no_bag_underfoot
+pub type Refusal =
+  | wall
+  | blocked(Item)
+  | empty_handed
+  | no_bag_underfoot
+  | stopped(by: Inspector, found: Thing)
+  | watched(by: Inspector)
 
 // Something that happened in a turn.
 pub type Event =
@@ -20,6 +27,7 @@ pub type Event =
   | relabeled(held: Bag, other: Bag)
   | opened(Bag)
   | shut(Bag)
+  | passed(Inspector, Bag)
   // In these three, the bag is as it was when its label was judged.
   | swallowed(by: Bag, meal: List<Thing>)
   | spilled(Bag)
@@ -60,29 +68,41 @@ pub fn Vault.underfoot(self) -> (Size, Bag)? {
 }
 
 fn Vault.act(edit self, action: Action) -> List<Event> {
+  // Otherwise the clerk could fetch something past the inspector once the search was over.
+  if action is not :walk(_) and @plan.tile(@clerk) is :checkpoint(inspector) {
+    fail Refusal.watched(by: inspector)
+  }
+
   match action {
-    :walk(direction) => {
-      @walk(direction)
-      []
-    }
+    :walk(direction) => @walk(direction)
     :exchange => @exchange()
     :swap_labels => [@swap_labels()]
     :open_or_shut => [@open_or_shut()]
   }
 }
 
-fn Vault.walk(edit self, direction: Direction) {
+fn Vault.walk(edit self, direction: Direction) -> List<Event> {
   target = @clerk.toward(direction)
-  match @plan.tile(target) {
-    :wall => fail Refusal.wall
-    :floor => {}
-  }
-
   for lying in @floor {
     if lying.spot == target and lying.thing is :item(item) { fail Refusal.blocked(item) }
   }
 
+  var events = List<Event>()
+  match @plan.tile(target) {
+    :wall => fail Refusal.wall
+    :floor => {}
+    :checkpoint(inspector) => if @hand is some(held) {
+      if inspector.search(:bag(held)) is some(found) {
+        fail Refusal.stopped(by: inspector, found: found)
+      }
+
+      @is_open = false
+      events.push(:passed(inspector, held))
+    }
+  }
+
   @clerk = target
+  events
 }
 
 fn Vault.exchange(edit self) -> List<Event> {

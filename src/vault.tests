@@ -117,3 +117,29 @@ test "a bag that's inside out is no longer the color of its cloth" {
   expect carried(after(room, "d dxe")) == []
   expect carried(after(room, "d edxe")) == [item(:red, :hat)]
 }
+
+const pym = Inspector { name: "Pym", forbids: :any_of(:key), depth: 1 }
+
+test "an inspector stops a key in the bag, from either side" {
+  bags = [bag('A', :tan, :any_of(:key), [key])]
+  (drawing, keys, direction) = each(("@A1.", "d ", Direction.east), (".1A@", "a ", Direction.west))
+  var vault = after(lay_out(drawing, bags, [], [pym]), keys)
+  expect vault.play(:walk(direction)) fails :stopped(by: pym, found: key)
+}
+
+test "a key gets past in a bag within a bag" {
+  bags = [bag('A', :tan, :colored(:blue)), bag('B', :blue, :bags, [key])]
+  expect after(lay_out("@AB1.", bags, [], [pym]), "d eddd").clerk.x == 4
+}
+
+test "nothing is swallowed or handled at a checkpoint" {
+  room = lay_out("@A1k", [bag('A', :tan, :any_of(:key))], [('k', key)], [pym])
+  var vault = after(room, "d ed")
+  expect carried(vault) == [] and not vault.is_open
+  expect vault.play(each(:open_or_shut, :exchange, :swap_labels)) fails :watched(_)
+}
+
+test "a spill doesn't cross a checkpoint" {
+  vault = after(lay_out("@A1..", [bag('A', :tan, :bags, [key, key, key])], [], [pym]), "d e")
+  expect vault.floor.map(lying => lying.spot.x) == [0, 1, 1]
+}

@@ -1,6 +1,6 @@
 // What the screen shows, and what each key does.
 import extra/term_ui as ui
-import extra/tui { Key, Style }
+import extra/tui { Key, Run, Style }
 import ./board
 import ./game { Game }
 import ./inventory
@@ -22,12 +22,22 @@ pub fn show(edit game: Game) {
     ui.panel("Bags", width: :fill, () => inventory.show(game.vault))
   })
 
+  show_orders(game)
   ui.column(height: :fill, () => show_news(game))
   ui.label("←↑↓→ walk  Space lift/drop  e open/shut  x swap labels  q quit", style: Style {
     dim: true,
   })
 
   handle_keys(edit game)
+}
+
+fn show_orders(game: Game) {
+  for inspector in game.vault.plan.inspectors() {
+    ui.styled_text([
+      Run { text: "{inspector.name} ", style: board.inspector_style },
+      Run { text: words.standing_order(inspector) },
+    ])
+  }
 }
 
 // Shows why an action was refused, or else the latest turn in which something happened.

@@ -1,4 +1,5 @@
 // Everything that the game says about things and turns.
+import ./inspector { Inspector }
 import ./things { Bag, Item, Label, Thing }
 import ./vault { Event, Refusal }
 
@@ -34,6 +35,17 @@ fn series(names: [Text]) -> Text {
   "{names[..last].join(", ")} and {names[last]}"
 }
 
+pub fn standing_order(inspector: Inspector) -> Text {
+  reach = match inspector.depth {
+    0 => "never opens a bag"
+    1 => "opens your bag, but no bag inside it"
+    2 => "opens your bag and the bags directly inside it"
+    else => "opens bags {inspector.depth} deep"
+  }
+
+  "forbids {quoted(inspector.forbids)}, and {reach}."
+}
+
 pub fn report(event: Event) -> Text {
   match event {
     :lifted(bag) => "You lift bag {bag.letter}, labeled {quoted(bag.label)}."
@@ -41,6 +53,8 @@ pub fn report(event: Event) -> Text {
     :relabeled(held, other) => "Bag {held.letter} now says {quoted(held.label)}, and bag {other.letter} says {quoted(other.label)}."
     :opened(bag) => "You open bag {bag.letter}."
     :shut(bag) => "You shut bag {bag.letter}."
+    :passed(inspector, bag) =>
+      "Inspector {inspector.name} finds nothing amiss, and hands bag {bag.letter} back shut."
     :swallowed(bag, meal) => "Bag {bag.letter} swallows {series(meal.map(thing_name))}, because its label says {quoted(bag.label)}."
     :spilled(bag) => "Bag {bag.letter} fits its own label, {quoted(bag.label)}, and would swallow itself. It spills {spillage(bag)} instead."
     :everted(bag) => {
@@ -60,5 +74,7 @@ pub fn complaint(refusal: Refusal) -> Text {
     :blocked(item) => "The {item_name(item)} is in the way, and clerks may only handle bags."
     :empty_handed => "You need a bag. Stand on one and press Space."
     :no_bag_underfoot => "To swap labels, carry one bag and stand on another."
+    :stopped(inspector, found) => "Inspector {inspector.name} points at {thing_name(found)} and bars the way: no {quoted(inspector.forbids)}."
+    :watched(inspector) => "Not while Inspector {inspector.name} is watching. Move along."
   }
 }
