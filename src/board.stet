@@ -15,6 +15,7 @@ pub const height = 6 * tile_height
 const wall_style = Style { color: :numbered(239) }
 const floor_style = Style { dim: true }
 pub const inspector_style = Style { color: :magenta, bold: true }
+pub const counter_style = Style { color: :cyan, bold: true }
 const clerk_style = Style { bold: true }
 
 table shade(color: Color) -> u8 {
@@ -36,6 +37,7 @@ pub fn draw(edit frame: Frame, vault: Vault) {
       match tile {
         :wall => put_tile(edit frame, spot, "▒▒▒▒▒", "▒▒▒▒▒", wall_style)
         :floor => put_tile(edit frame, spot, "", "  ·", floor_style)
+        :counter => put_tile(edit frame, spot, "CLAIM", "▛▀▀▀▜", counter_style)
         :checkpoint(inspector) =>
           put_tile(edit frame, spot, "▗█▖".pad_start(4), " {inspector.name}", inspector_style)
       }

@@ -2,22 +2,26 @@
 // a panic.
 import ./inspector { Inspector }
 import ./plan { Plan, Spot, Tile }
-import ./things { Bag, Color, Item, Kind, Label, Thing }
+import ./things { Bag, Color, Item, Kind, Label, Sought, Thing }
 import ./vault { Lying, Vault }
 
 pub fn item(color: Color, kind: Kind) -> Thing { :item(Item { color, kind }) }
+
+pub fn wanted(color: Color, kind: Kind) -> Sought { :item(Item { color, kind }) }
 
 pub fn bag(letter: Char, cloth: Color, label: Label, take contents: List<Thing> = []) -> Thing {
   :bag(Bag { letter, cloth, label, contents })
 }
 
-// In a drawing, # is a wall, a dot is bare floor and @ is the clerk. A capital is the one of `bags`
-// that has that letter, a small letter is one of `items`, and 1 is the first of `inspectors`.
+// In a drawing, # is a wall, a dot is bare floor, @ is the clerk and > is the counter. A capital is
+// the one of `bags` that has that letter, a small letter is one of `items`, and 1 is the first of
+// `inspectors`.
 pub fn lay_out(
   drawing: Str,
   bags: [Thing] = [],
   items: [(Char, Thing)] = [],
   inspectors: [Inspector] = [],
+  ticket: [Sought] = [],
 ) -> Vault {
   var rows = List<List<Tile>>(), clerks = List<Spot>(), floor = List<Lying>()
   for y, line in drawing.lines() {
@@ -28,6 +32,7 @@ pub fn lay_out(
       match mark {
         '.' => {}
         '#' => tile = :wall
+        '>' => tile = :counter
         '@' => clerks.push(spot)
         '1'..='9' => tile = :checkpoint(inspectors[Int(mark) - Int('1')])
         'A'..='Z' => floor.push(Lying { spot, thing: lettered(bags, mark) })
@@ -41,7 +46,7 @@ pub fn lay_out(
   }
 
   [clerk] = clerks else panic("a room has one clerk")
-  Vault.new(Plan { rows }, clerk, floor)
+  Vault.new(Plan { rows, ticket }, clerk, floor)
 }
 
 fn lettered(bags: [Thing], letter: Char) -> Thing {

@@ -1,5 +1,6 @@
 // A room's floor plan, which never changes during play.
 import ./inspector { Inspector }
+import ./things { Sought }
 
 pub table Direction | dx: Int | dy: Int {
   north             | 0       | -1
@@ -18,9 +19,10 @@ pub fn Spot.toward(self, direction: Direction) -> Spot {
 // An open bag reaches the clerk's own spot and the four beside it.
 pub fn Spot.reaches(self, other: Spot) -> Bool { (@x - other.x).abs() + (@y - other.y).abs() <= 1 }
 
-pub type Tile = wall | floor | checkpoint(Inspector)
+pub type Tile = wall | floor | checkpoint(Inspector) | counter
 
-pub data Plan { rows: List<List<Tile>> }
+// The ticket lists the property that must be carried to the counter.
+pub data Plan { rows: List<List<Tile>>, ticket: List<Sought> }
 
 // Everything beyond the edge of the plan is wall.
 pub fn Plan.tile(self, spot: Spot) -> Tile {

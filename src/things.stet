@@ -44,22 +44,15 @@ pub type Thing = item(Item) | bag(Bag)
 // Something to look for among a bag's contents.
 pub type Sought = any_of(Kind) | item(Item) | bag(Char)
 
-fn Thing.answers_to(self, sought: Sought) -> Bool {
+pub fn Thing.is_or_holds(self, sought: Sought) -> Bool {
   match self {
     :item(item) => sought == :item(item) or sought == :any_of(item.kind)
-    :bag(bag) => sought == :bag(bag.letter)
+    :bag(bag) => sought == :bag(bag.letter) or bag.holds(sought)
   }
 }
 
 // A bag holds whatever its inner bags hold, at any depth.
-pub fn Bag.holds(self, sought: Sought) -> Bool {
-  for thing in @contents {
-    if thing.answers_to(sought) { return true }
-    if thing is :bag(inner) and inner.holds(sought) { return true }
-  }
-
-  false
-}
+fn Bag.holds(self, sought: Sought) -> Bool { @contents.any(thing => thing.is_or_holds(sought)) }
 
 pub fn Label.describes(self, thing: Thing) -> Bool {
   match thing {

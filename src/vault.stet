@@ -1,7 +1,7 @@
 // The rules of a turn. This module knows nothing about the screen.
 import ./inspector { Inspector }
 import ./plan { Direction, Plan, Spot }
-import ./things { Bag, Item, Label, Thing }
+import ./things { Bag, Item, Label, Sought, Thing }
 
 pub type Action =
   | walk(Direction)
@@ -19,6 +19,8 @@ pub type Refusal =
   | no_bag_underfoot
   | stopped(by: Inspector, found: Thing)
   | watched(by: Inspector)
+  | missing(List<Sought>)
+  | finished
 
 // Something that happened in a turn.
 pub type Event =
@@ -28,6 +30,7 @@ pub type Event =
   | opened(Bag)
   | shut(Bag)
   | passed(Inspector, Bag)
+  | delivered
   // In these three, the bag is as it was when its label was judged.
   | swallowed(by: Bag, meal: List<Thing>)
   | spilled(Bag)
@@ -58,6 +61,12 @@ pub fn Vault.play(edit self, action: Action) -> List<Event> {
   events
 }
 
+pub fn Vault.is_finished(self) -> Bool { @plan.tile(@clerk) is :counter }
+
+pub fn Vault.carries(self, sought: Sought) -> Bool {
+  @hand is some(held) and Thing.bag(held).is_or_holds(sought)
+}
+
 // Returns the bag that the clerk is standing over, and its position in `floor`.
 pub fn Vault.underfoot(self) -> (Size, Bag)? {
   for at, lying in @floor {
@@ -68,6 +77,8 @@ pub fn Vault.underfoot(self) -> (Size, Bag)? {
 }
 
 fn Vault.act(edit self, action: Action) -> List<Event> {
+  if @is_finished() { fail Refusal.finished }
+
   // Otherwise the clerk could fetch something past the inspector once the search was over.
   if action is not :walk(_) and @plan.tile(@clerk) is :checkpoint(inspector) {
     fail Refusal.watched(by: inspector)
@@ -98,6 +109,12 @@ fn Vault.walk(edit self, direction: Direction) -> List<Event> {
 
       @is_open = false
       events.push(:passed(inspector, held))
+    }
+    :counter => {
+      missing = @plan.ticket.filter(sought => not @carries(sought))
+      if not missing.is_empty() { fail Refusal.missing(missing) }
+      @is_open = false
+      events.push(:delivered)
     }
   }
 

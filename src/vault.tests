@@ -1,4 +1,4 @@
-import ./layout { bag, item, lay_out }
+import ./layout { bag, item, lay_out, wanted }
 import ./moves { after }
 
 fn two_bags() -> Vault {
@@ -142,4 +142,26 @@ test "nothing is swallowed or handled at a checkpoint" {
 test "a spill doesn't cross a checkpoint" {
   vault = after(lay_out("@A1..", [bag('A', :tan, :bags, [key, key, key])], [], [pym]), "d e")
   expect vault.floor.map(lying => lying.spot.x) == [0, 1, 1]
+}
+
+test "the counter turns away a clerk who lacks anything on the ticket" {
+  ticket = [wanted(:gold, :key), wanted(:red, :hat), :bag('B')]
+  var vault = after(lay_out("@A>", [bag('A', :tan, :bags, [key, hat])], ticket: ticket), "d ")
+  expect vault.play(:walk(:east)) fails :missing([
+    :item(Item { color: :red, kind: :hat }),
+    :bag('B'),
+  ])
+}
+
+test "property counts at any depth, and so does the bag in hand" {
+  bags = [bag('A', :tan, :bags, [bag('B', :tan, :bags, [key])])]
+  ticket = [wanted(:gold, :key), :any_of(:key), :bag('A'), :bag('B')]
+  var vault = after(lay_out("@A>", bags, ticket: ticket), "d d")
+  expect vault.is_finished() and vault.play(each(:walk(:west), :exchange)) fails :finished
+}
+
+test "a bag doesn't spill on the step that delivers it" {
+  bags = [bag('A', :tan, :bags_holding(:key)), bag('B', :blue, :bags, [key])]
+  vault = after(lay_out("@A.>\n..B.", bags, ticket: [:any_of(:key)]), "d edd")
+  expect vault.is_finished() and vault.carries(:any_of(:key))
 }

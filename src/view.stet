@@ -32,6 +32,13 @@ pub fn show(edit game: Game) {
 }
 
 fn show_orders(game: Game) {
+  var ticket: List<Run> = [Run { text: "CLAIM", style: board.counter_style }]
+  for sought in game.vault.plan.ticket {
+    box = if game.vault.carries(sought) { "[x]" } else { "[ ]" }
+    ticket.push(Run { text: " {box} {words.sought_name(sought)}" })
+  }
+
+  ui.styled_text(ticket)
   for inspector in game.vault.plan.inspectors() {
     ui.styled_text([
       Run { text: "{inspector.name} ", style: board.inspector_style },

@@ -1,6 +1,6 @@
 // Everything that the game says about things and turns.
 import ./inspector { Inspector }
-import ./things { Bag, Item, Label, Thing }
+import ./things { Bag, Item, Label, Sought, Thing }
 import ./vault { Event, Refusal }
 
 // Returns what's written on a label.
@@ -25,6 +25,14 @@ fn thing_name(thing: Thing) -> Text {
   match thing {
     :item(item) => "the {item_name(item)}"
     :bag(bag) => "bag {bag.letter}"
+  }
+}
+
+pub fn sought_name(sought: Sought) -> Text {
+  match sought {
+    :any_of(kind) => kind.singular
+    :item(item) => thing_name(:item(item))
+    :bag(letter) => "bag {letter}"
   }
 }
 
@@ -55,6 +63,7 @@ pub fn report(event: Event) -> Text {
     :shut(bag) => "You shut bag {bag.letter}."
     :passed(inspector, bag) =>
       "Inspector {inspector.name} finds nothing amiss, and hands bag {bag.letter} back shut."
+    :delivered => "The ticket is stamped, and the owner goes home happy."
     :swallowed(bag, meal) => "Bag {bag.letter} swallows {series(meal.map(thing_name))}, because its label says {quoted(bag.label)}."
     :spilled(bag) => "Bag {bag.letter} fits its own label, {quoted(bag.label)}, and would swallow itself. It spills {spillage(bag)} instead."
     :everted(bag) => {
@@ -76,5 +85,7 @@ pub fn complaint(refusal: Refusal) -> Text {
     :no_bag_underfoot => "To swap labels, carry one bag and stand on another."
     :stopped(inspector, found) => "Inspector {inspector.name} points at {thing_name(found)} and bars the way: no {quoted(inspector.forbids)}."
     :watched(inspector) => "Not while Inspector {inspector.name} is watching. Move along."
+    :missing(sought) => "The owner is still waiting for {series(sought.map(sought_name))}."
+    :finished => "This ticket is already stamped."
   }
 }
