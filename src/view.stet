@@ -5,41 +5,55 @@ import ./board
 import ./game { Game }
 import ./inventory
 import ./plan { Direction }
+import ./rooms { rooms }
 import ./words
 
 // A panel's border takes a cell on each side.
 const border = 2
 
+const key_summary = "←↑↓→ walk  Space lift/drop  E open/shut  X swap labels  U undo  Q quit"
+
 // This runs again after every key, so change the state only inside a handler.
 pub fn show(edit game: Game) {
-  ui.label("The Bag Collector · {game.room().title}", style: Style { bold: true })
+  show_heading(game)
   ui.column(height: :fixed(2), () => ui.text(game.room().note))
   ui.row(height: :fixed(board.height + border), () => {
     ui.panel("", width: :fixed(board.width + border), () => {
-      ui.canvas((edit frame) => board.draw(edit frame, game.vault))
+      ui.canvas((edit frame) => board.draw(edit frame, game.visit().vault))
     })
 
-    ui.panel("Bags", width: :fill, () => inventory.show(game.vault))
+    ui.panel("Bags", width: :fill, () => inventory.show(game.visit().vault))
   })
 
   show_orders(game)
   ui.column(height: :fill, () => show_news(game))
-  ui.label("←↑↓→ walk  Space lift/drop  e open/shut  x swap labels  q quit", style: Style {
-    dim: true,
-  })
+  ui.label(key_summary, style: Style { dim: true })
 
   handle_keys(edit game)
 }
 
+fn show_heading(game: Game) {
+  visit = game.visit()
+  best = if visit.best is some(turns) { "best {turns} · " } else { "" }
+  ui.row(() => {
+    ui.label(
+      "{game.room_index + 1}. {game.room().title}",
+      style: Style { bold: true },
+      width: :fill,
+    )
+    ui.label("turn {visit.turns.size} · {best}{game.stamp_count()}/{rooms.size} stamped")
+  })
+}
+
 fn show_orders(game: Game) {
   var ticket: List<Run> = [Run { text: "CLAIM", style: board.counter_style }]
-  for sought in game.vault.plan.ticket {
-    box = if game.vault.carries(sought) { "[x]" } else { "[ ]" }
+  for sought in game.visit().vault.plan.ticket {
+    box = if game.visit().vault.carries(sought) { "[x]" } else { "[ ]" }
     ticket.push(Run { text: " {box} {words.sought_name(sought)}" })
   }
 
   ui.styled_text(ticket)
-  for inspector in game.vault.plan.inspectors() {
+  for inspector in game.visit().vault.plan.inspectors() {
     ui.styled_text([
       Run { text: "{inspector.name} ", style: board.inspector_style },
       Run { text: words.standing_order(inspector) },
@@ -53,25 +67,43 @@ fn show_news(game: Game) {
     return ui.text(words.complaint(refusal), style: Style { color: :yellow })
   }
 
-  at = game.turns.find_last_where(turn => not turn.events.is_empty()) else return
-  is_stale = at + 1 < game.turns.size
-  ui.text(game.turns[at].events.map(words.report).join(" "), style: Style { dim: is_stale })
+  turns = game.visit().turns
+  at = turns.find_last_where(turn => not turn.events.is_empty()) else return
+  is_stale = at + 1 < turns.size
+  ui.text(turns[at].events.map(words.report).join(" "), style: Style { dim: is_stale })
+  if game.visit().vault.is_finished() { ui.text(farewell(game), style: board.counter_style) }
+}
+
+fn farewell(game: Game) -> Str {
+  if game.stamp_count() < rooms.size { return "Press Enter for the next room." }
+  "Every ticket is stamped, and nothing was lost. You are the Bag Collector!"
 }
 
 fn handle_keys(edit game: Game) {
   for direction in Direction.all {
-    if walking_keys(direction).any(key => ui.is_pressed(key)) { game.play(:walk(direction)) }
+    (arrow, letter) = walking_keys(direction)
+    if ui.is_pressed(arrow) or is_typed(letter) { game.play(:walk(direction)) }
   }
 
   if ui.is_pressed(:char(' ')) { game.play(:exchange) }
-  if ui.is_pressed(:char('e')) { game.play(:open_or_shut) }
-  if ui.is_pressed(:char('x')) { game.play(:swap_labels) }
-  if ui.is_pressed(:char('q')) { ui.quit() }
+  if is_typed('e') { game.play(:open_or_shut) }
+  if is_typed('x') { game.play(:swap_labels) }
+  if is_typed('u') or ui.is_pressed(:backspace) { game.undo() }
+  if is_typed('r') { game.restart() }
+  if is_typed('n') { game.change_room(1) }
+  if is_typed('p') { game.change_room(-1) }
+  if game.visit().vault.is_finished() and ui.is_pressed(:enter) { game.change_room(1) }
+  if is_typed('q') { ui.quit() }
 }
 
-table walking_keys(direction: Direction) -> [Key; 2] {
-  :north => [:up, :char('w')]
-  :east  => [:right, :char('d')]
-  :south => [:down, :char('s')]
-  :west  => [:left, :char('a')]
+// The screen names keys by their capitals, so either case works.
+fn is_typed(letter: Char) -> Bool {
+  ui.is_pressed(:char(letter)) or ui.is_pressed(:char(letter.upper_ascii()))
+}
+
+table walking_keys(direction: Direction) -> (Key, Char) {
+  :north => (:up, 'w')
+  :east  => (:right, 'd')
+  :south => (:down, 's')
+  :west  => (:left, 'a')
 }

@@ -11,9 +11,9 @@ fn press(edit game: Game, keys: Str) -> Text {
 test "the arrows walk, and so do w, a, s and d" {
   var game = Game.new(0)
   (keys, x, y) =
-    each(("\x1b[A", 0, 0), ("\x1b[B", 0, 2), ("\x1b[A\x1b[C\x1b[C\x1b[D", 1, 0), ("wddas", 1, 1))
+    each(("\x1b[A", 0, 0), ("\x1b[B", 0, 2), ("\x1b[A\x1b[C\x1b[C\x1b[D", 1, 0), ("wDdAs", 1, 1))
   _ = press(edit game, keys)
-  expect game.vault.clerk == Spot { x, y }
+  expect game.visit().vault.clerk == Spot { x, y }
 }
 
 test "the screen says where each bag is, and what the clerk did with it" {
@@ -26,7 +26,7 @@ test "the screen says where each bag is, and what the clerk did with it" {
 
 test "a refusal is explained, and takes no turn" {
   var game = Game.new(0)
-  expect press(edit game, "x").contains("You need a bag.") and game.turns.is_empty()
+  expect press(edit game, "x").contains("You need a bag.") and game.visit().turns.is_empty()
   expect not press(edit game, "d").contains("You need a bag.")
 }
 
@@ -35,4 +35,23 @@ test "a swallowing is explained by its label" {
   screen = press(edit game, "dd esass")
   expect screen.contains("Bag A swallows the red hat, because its label says “red things”.")
   expect screen.contains("in hand, OPEN") and screen.contains("│ red hat")
+}
+
+const first_solution = "dd esassdddwwwddssddwsss"
+
+test "U takes back one turn at a time, and R takes back all of them" {
+  var game = Game.new(0)
+  _ = press(edit game, "dd esas")
+  before_the_meal = copy game.visit()
+  _ = press(edit game, each("su", "sdu\x7f", "sauUs"))
+  expect game.visit() == before_the_meal
+  _ = press(edit game, each("r", "u".repeat(20)))
+  expect game == Game.new(0)
+}
+
+test "a finished room is stamped, and keeps its best score" {
+  var game = Game.new(0)
+  expect press(edit game, "ws{first_solution}").contains("turn 26 · best 26 · 1/")
+  expect press(edit game, "r{first_solution}").contains("turn 24 · best 24 · 1/")
+  expect press(edit game, "rwsws{first_solution}").contains("turn 28 · best 24 · 1/")
 }
