@@ -1,15 +1,26 @@
-// The rooms of the vault, in the order that they teach the game.
+// The rooms of the vault, in the order that they teach the game. solutions.tests solves each one.
+import ./inspector { Inspector }
 import ./layout { bag, item, lay_out, wanted }
 import ./vault { Vault }
 
-pub data Room { title: Text, note: Text, start: Vault }
+// `par` is the number of turns in the shortest solution that we know.
+pub data Room { title: Text, note: Text, par: Size, start: Vault }
 
-pub const rooms: List<Room> = [red_things()]
+pub const rooms: List<Room> = [
+  red_things(),
+  second_thoughts(),
+  nothing_to_declare(),
+  bag_in_a_bag(),
+  eating_its_words(),
+  a_turns_grace(),
+]
 
 fn red_things() -> Room {
   Room {
     title: "Red Things",
-    note: "Clerks may only handle bags. Stand on bag A, lift it with Space and open it with E. An open bag swallows whatever it passes that fits its label.",
+    note: "Clerks may only handle bags. Stand on bag A, lift it with Space and open it with E. "
+      + "An open bag swallows whatever it passes that fits its label.",
+    par: 24,
     start: lay_out(
       """
         ...######
@@ -19,14 +30,136 @@ fn red_things() -> Room {
         #.hh.#.#.
         ######b#>
         """,
-      [bag('A', :tan, :colored(:red))],
-      [
+      bags: [bag('A', :tan, :colored(:red))],
+      items: [
         ('h', item(:red, :hat)),
         ('c', item(:red, :cup)),
         ('k', item(:red, :key)),
         ('b', item(:blue, :key)),
       ],
       ticket: [wanted(:red, :key)],
+    ),
+  }
+}
+
+fn second_thoughts() -> Room {
+  Room {
+    title: "Second Thoughts",
+    note: "Everything on the ticket has to arrive in one bag. Carry one bag, stand on another "
+      + "and press X to swap their labels.",
+    par: 17,
+    start: lay_out(
+      """
+        @..#...#o
+        .A.h.B.#h
+        ...#...#.
+        #####c##.
+        >.g......
+        ###k#####
+        """,
+      bags: [bag('A', :tan, :any_of(:hat)), bag('B', :jade, :colored(:blue))],
+      items: [
+        ('h', item(:red, :hat)),
+        ('c', item(:blue, :cup)),
+        ('g', item(:blue, :gem)),
+        ('o', item(:blue, :owl)),
+        ('k', item(:gold, :key)),
+      ],
+      ticket: [wanted(:red, :hat), wanted(:blue, :gem)],
+    ),
+  }
+}
+
+fn nothing_to_declare() -> Room {
+  Room {
+    title: "Nothing to Declare",
+    note: "An open bag has no discretion, so shut it when you must. If it swallows something "
+      + "that you regret, U takes back the turn.",
+    par: 27,
+    start: lay_out(
+      """
+        @A.#c##g#
+        ##.h...h.
+        ########.
+        ###c###c.
+        >.1..h...
+        #########
+        """,
+      bags: [bag('A', :tan, :colored(:blue))],
+      items: [('h', item(:blue, :hat)), ('c', item(:blue, :cup)), ('g', item(:blue, :gem))],
+      inspectors: [Inspector { name: "Pym", forbids: :any_of(:cup), depth: 1 }],
+      ticket: [wanted(:blue, :gem)],
+    ),
+  }
+}
+
+fn bag_in_a_bag() -> Room {
+  Room {
+    title: "A Bag in a Bag",
+    note: "Keys may not leave the vault, and yet the ticket asks for one. Happily, Pym is not a "
+      + "thorough man, and bags are things too.",
+    par: 34,
+    start: lay_out(
+      """
+        k.r.#####
+        ###.#....
+        .A..#.##.
+        @...1.#..
+        ..B.#.#.#
+        #####h#.>
+        """,
+      bags: [bag('A', :tan, :any_of(:key)), bag('B', :blue, :colored(:tan))],
+      items: [('k', item(:gold, :key)), ('r', item(:red, :key)), ('h', item(:tan, :hat))],
+      inspectors: [Inspector { name: "Pym", forbids: :any_of(:key), depth: 1 }],
+      ticket: [wanted(:gold, :key)],
+    ),
+  }
+}
+
+fn eating_its_words() -> Room {
+  Room {
+    title: "Eating Its Words",
+    note: "Nothing comes out of a bag by hand. But a bag that fits its own label would have to "
+      + "swallow itself, and spills instead.",
+    par: 24,
+    start: lay_out(
+      """
+        #...#####
+        @.A.#...#
+        #...#.#.#
+        #.#.1.#.#
+        #B..###.>
+        #########
+        """,
+      bags: [
+        bag('A', :red, :any_of(:gem), [item(:gold, :axe), item(:jade, :gem)]),
+        bag('B', :tan, :colored(:red)),
+      ],
+      inspectors: [Inspector { name: "Orr", forbids: :bags_holding(:axe), depth: 0 }],
+      ticket: [wanted(:jade, :gem)],
+    ),
+  }
+}
+
+fn a_turns_grace() -> Room {
+  Room {
+    title: "A Turn's Grace",
+    note: "Labels are judged as things stood at the start of the turn. A bag that has just come "
+      + "to fit its own label gives you one move to shut it.",
+    par: 41,
+    start: lay_out(
+      """
+        @.A#k#...
+        ...#.#...
+        B....1...
+        ####.###r
+        #######.r
+        >.r.....#
+        """,
+      bags: [bag('A', :tan, :any_of(:key)), bag('B', :blue, :bags_holding(:key))],
+      items: [('k', item(:gold, :key)), ('r', item(:red, :key))],
+      inspectors: [Inspector { name: "Pym", forbids: :any_of(:key), depth: 1 }],
+      ticket: [wanted(:gold, :key)],
     ),
   }
 }

@@ -41,7 +41,9 @@ fn show_heading(game: Game) {
       style: Style { bold: true },
       width: :fill,
     )
-    ui.label("turn {visit.turns.size} · {best}{game.stamp_count()}/{rooms.size} stamped")
+    ui.label(
+      "turn {visit.turns.size} · {best}par {game.room().par} · {game.stamp_count()}/{rooms.size} stamped"
+    )
   })
 }
 
@@ -61,7 +63,7 @@ fn show_orders(game: Game) {
   }
 }
 
-// Shows why an action was refused, or else the latest turn in which something happened.
+// Shows why an action was refused, or else the last thing that happened.
 fn show_news(game: Game) {
   if game.refusal is some(refusal) {
     return ui.text(words.complaint(refusal), style: Style { color: :yellow })
@@ -70,7 +72,8 @@ fn show_news(game: Game) {
   turns = game.visit().turns
   at = turns.find_last_where(turn => not turn.events.is_empty()) else return
   is_stale = at + 1 < turns.size
-  ui.text(turns[at].events.map(words.report).join(" "), style: Style { dim: is_stale })
+  latest = turns[at].events.last() else panic("the turn was chosen for having events")
+  ui.text(words.report(latest), style: Style { dim: is_stale })
   if game.visit().vault.is_finished() { ui.text(farewell(game), style: board.counter_style) }
 }
 

@@ -1,5 +1,6 @@
 // A Session runs the view with no terminal.
 import ./plan { Spot }
+import ./solutions { solutions }
 
 // Types the keys, and returns the text on the screen.
 fn press(edit game: Game, keys: Str) -> Text {
@@ -37,8 +38,6 @@ test "a swallowing is explained by its label" {
   expect screen.contains("in hand, OPEN") and screen.contains("│ red hat")
 }
 
-const first_solution = "dd esassdddwwwddssddwsss"
-
 test "U takes back one turn at a time, and R takes back all of them" {
   var game = Game.new(0)
   _ = press(edit game, "dd esas")
@@ -51,7 +50,28 @@ test "U takes back one turn at a time, and R takes back all of them" {
 
 test "a finished room is stamped, and keeps its best score" {
   var game = Game.new(0)
-  expect press(edit game, "ws{first_solution}").contains("turn 26 · best 26 · 1/")
-  expect press(edit game, "r{first_solution}").contains("turn 24 · best 24 · 1/")
-  expect press(edit game, "rwsws{first_solution}").contains("turn 28 · best 24 · 1/")
+  expect press(edit game, "ws{solutions[0]}").contains("turn 26 · best 26 · par 24 · 1/")
+  expect press(edit game, "r{solutions[0]}").contains("turn 24 · best 24 · par 24 · 1/")
+  expect press(edit game, "rwsws{solutions[0]}").contains("turn 28 · best 24 · par 24 · 1/")
+}
+
+test "N and P change rooms, and a room stays as it was left" {
+  var game = Game.new(0)
+  expect press(edit game, "dd n").contains("2. Second Thoughts")
+  expect press(edit game, "p").contains("A tan bag in hand")
+  expect press(edit game, "p").contains("{rooms.size}. ")
+}
+
+test "Enter moves on only from a finished room, and stamping the last ends the game" {
+  var game = Game.new(0)
+  expect press(edit game, "\r").contains("1. Red Things")
+  expect press(edit game, solutions[0]).contains("Press Enter for the next room.")
+  screen = press(edit game, "\r" + solutions[1..].join("\r"))
+  expect screen.contains("You are the Bag Collector!")
+}
+
+test "nothing is cut off on an 80 by 24 screen while a room is solved" {
+  at = each(0..rooms.size)
+  var game = Game.new(at)
+  for key in solutions[at].chars { expect not press(edit game, "{key}").contains("…") }
 }
