@@ -7,4 +7,10 @@ pub const solutions: List<Text> = [
   "wd ddwweaaddssssa wedddwwdddssassd",
   "dd sassxe eddwddwwddsssd",
   "dd ssddwesaaaa deedddddddew sessasaaaaaaa",
+  "wdd ssdd ddwd asaaeswxadssaa",
+  "dd ss exwddddweddsssaaa",
+  "dd ses wddeaasaaxwdddddddxes dssaaeaaaaa",
+  "dw ddddxaaedd seasa dewddddsssaa",
+  "ddd d d ae xe weesxd weesa dedddsssaaaa",
+  "w wwx exeasaawsdddexsew aewd s e xdeddddsssaaa",
 ]
