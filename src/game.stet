@@ -8,12 +8,15 @@ pub data Turn { before: Vault, events: List<Event> }
 // The player's progress in one room. `best` is the fewest turns that they've finished it in.
 pub data Visit { vault: Vault, turns: List<Turn> = [], best: Size? = none }
 
+pub type Page = room | handbook | ledger
+
 pub type Game {
   pub readonly room_index: Size,
   // There's one for each room, so leaving a room loses nothing.
   pub readonly visits: List<Visit>,
   // Why the last action was refused, if it was.
   pub readonly refusal: Refusal? = none,
+  pub page: Page = :room,
 }
 
 pub fn Game.new(room_index: Size) -> Game {

@@ -2,8 +2,9 @@
 import extra/term_ui as ui
 import extra/tui { Key, Run, Style }
 import ./board
-import ./game { Game }
+import ./game { Game, Page }
 import ./inventory
+import ./pages
 import ./plan { Direction }
 import ./rooms { rooms }
 import ./words
@@ -11,10 +12,34 @@ import ./words
 // A panel's border takes a cell on each side.
 const border = 2
 
-const key_summary = "←↑↓→ walk  Space lift/drop  E open/shut  X swap labels  U undo  Q quit"
+const key_summary = "←↑↓→ walk  Space lift/drop  E open/shut  X swap labels  U undo  ? help  Q quit"
 
 // This runs again after every key, so change the state only inside a handler.
 pub fn show(edit game: Game) {
+  match game.page {
+    :room => show_room(game)
+    :handbook => pages.handbook()
+    :ledger => pages.ledger(game.visit().turns)
+  }
+
+  if game.page is :room {
+    ui.label(key_summary, style: Style { dim: true })
+    handle_room_keys(edit game)
+  } else {
+    ui.label("↑↓ scroll  Esc back  Q quit", style: Style { dim: true })
+    if ui.is_pressed(:escape) { game.page = :room }
+  }
+
+  if ui.is_pressed(:char('?')) { toggle(edit game, :handbook) }
+  if is_typed('l') { toggle(edit game, :ledger) }
+  if is_typed('q') { ui.quit() }
+}
+
+fn toggle(edit game: Game, page: Page) {
+  game.page = if game.page == page { :room } else { page }
+}
+
+fn show_room(game: Game) {
   show_heading(game)
   ui.column(height: :fixed(2), () => ui.text(game.room().note))
   ui.row(height: :fixed(board.height + border), () => {
@@ -27,9 +52,6 @@ pub fn show(edit game: Game) {
 
   show_orders(game)
   ui.column(height: :fill, () => show_news(game))
-  ui.label(key_summary, style: Style { dim: true })
-
-  handle_keys(edit game)
 }
 
 fn show_heading(game: Game) {
@@ -82,7 +104,7 @@ fn farewell(game: Game) -> Str {
   "Every ticket is stamped, and nothing was lost. You are the Bag Collector!"
 }
 
-fn handle_keys(edit game: Game) {
+fn handle_room_keys(edit game: Game) {
   for direction in Direction.all {
     (arrow, letter) = walking_keys(direction)
     if ui.is_pressed(arrow) or is_typed(letter) { game.play(:walk(direction)) }
@@ -96,7 +118,6 @@ fn handle_keys(edit game: Game) {
   if is_typed('n') { game.change_room(1) }
   if is_typed('p') { game.change_room(-1) }
   if game.visit().vault.is_finished() and ui.is_pressed(:enter) { game.change_room(1) }
-  if is_typed('q') { ui.quit() }
 }
 
 // The screen names keys by their capitals, so either case works.

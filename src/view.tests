@@ -75,3 +75,18 @@ test "nothing is cut off on an 80 by 24 screen while a room is solved" {
   var game = Game.new(at)
   for key in solutions[at].chars { expect not press(edit game, "{key}").contains("…") }
 }
+
+test "the handbook fits on the screen, and no turn is played behind it" {
+  var game = Game.new(0)
+  screen = press(edit game, "?dd")
+  expect screen.contains("Walk. Items block") and screen.contains("the search turns up.")
+  expect press(edit game, each("\x1b", "?")).contains("turn 0")
+}
+
+test "the ledger explains every swallowing, and forgets those that are undone" {
+  var game = Game.new(0)
+  expect press(edit game, "l").contains("Nothing has happened")
+  screen = press(edit game, "l{solutions[0]}l")
+  expect screen.count("Bag A swallows") == 5 and screen.count("because its label says") == 5
+  expect press(edit game, "luuuul").count("Bag A swallows") == 4
+}

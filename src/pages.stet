@@ -1,0 +1,60 @@
+// The pages that cover the room: the handbook and the ledger.
+import extra/term_ui as ui
+import extra/tui { Style }
+import ./game { Turn }
+import ./words
+
+const keys = [
+  ("←↑↓→ or WASD", "Walk. Items block the way, but you can stand on a bag."),
+  ("Space", "Lift the bag underfoot, put yours down, or exchange the two."),
+  ("E", "Open or shut the bag in hand."),
+  ("X", "Swap the labels of the bag in hand and the bag underfoot."),
+  ("U and R", "Undo a turn, or restart the room."),
+  ("N and P", "Go to the next or the previous room."),
+  ("L", "Read the ledger, which explains all that has happened here."),
+]
+
+const regulations = [
+  "Carry everything on the ticket to the CLAIM counter, in one bag.",
+  "After each move, an open bag swallows whatever is under you or on the four tiles beside "
+    + "you, if its label describes it.",
+  "Labels are judged as things stood at the start of the turn. A bag holds whatever its inner "
+    + "bags hold.",
+  "An open bag that fits its own label spills, rather than swallow itself.",
+  "If swallowing itself would make the label false, the bag also turns inside out, and shows "
+    + "its gray lining.",
+  "An inspector stops you for anything forbidden that the search turns up.",
+]
+
+pub fn handbook() {
+  ui.panel("The Bag Collector: a clerk's handbook", height: :fill, padding: (1, 0), () => {
+    ui.scroll("handbook", () => {
+      for (key, meaning) in keys { entry(key, 14, meaning) }
+      ui.label("")
+      for at, regulation in regulations { entry("{at + 1}.", 3, regulation) }
+    })
+  })
+}
+
+// Lists every event in the room, by its turn.
+pub fn ledger(turns: [Turn]) {
+  var lines = List<(Int, Text)>()
+  for at, turn in turns {
+    for event in turn.events { lines.push((at + 1, words.report(event))) }
+  }
+
+  ui.panel("Ledger", height: :fill, padding: (1, 0), () => {
+    if lines.is_empty() { ui.text("Nothing has happened in this room yet.") }
+    ui.scroll_list("ledger", lines.size, follows_end: true, at => {
+      (turn, report) = lines[at]
+      entry("turn {turn}", 11, report)
+    })
+  })
+}
+
+fn entry(heading: Str, indent: Size, text: Str) {
+  ui.row(() => {
+    ui.label(heading, style: Style { bold: true }, width: :fixed(indent))
+    ui.text(text, width: :fill)
+  })
+}
