@@ -44,8 +44,20 @@ pub fn draw(edit frame: Frame, vault: Vault) {
     }
   }
 
-  for lying in vault.floor { draw_thing(edit frame, lying.spot, lying.thing) }
+  // The last thing drawn in a heap is the one that shows, and that should be the one lifted next.
+  for lying in reverse vault.floor {
+    draw_thing(edit frame, lying.spot, lying.thing)
+    if lying.spot != vault.clerk and is_tempting(vault, lying.thing) {
+      frame.put((lying.spot.x + 1) * tile_width - 1, lying.spot.y * tile_height, "*", clerk_style)
+    }
+  }
+
   draw_clerk(edit frame, vault)
+}
+
+// The screen puts a star on whatever the label in hand describes.
+pub fn is_tempting(vault: Vault, thing: Thing) -> Bool {
+  vault.hand is some(held) and held.label.describes(thing)
 }
 
 fn draw_thing(edit frame: Frame, spot: Spot, thing: Thing) {

@@ -1,31 +1,36 @@
 // Lists every bag in the room, with its label and what it holds.
 import extra/term_ui as ui
 import extra/tui { Run, Style }
-import ./board { ink }
+import ./board { ink, is_tempting }
 import ./things { Bag }
 import ./vault { Vault }
 import ./words
 
 pub fn show(vault: Vault) {
   if vault.hand is some(held) {
-    show_bag(held, if vault.is_open { "in hand, OPEN" } else { "in hand, shut" }, 0)
+    show_loose_bag(vault, held, if vault.is_open { " in hand, OPEN" } else { " in hand, shut" })
   }
 
   for lying in vault.floor {
     if lying.thing is :bag(bag) {
-      show_bag(bag, if lying.spot == vault.clerk { "underfoot" } else { "" }, 0)
+      show_loose_bag(vault, bag, if lying.spot == vault.clerk { " underfoot" } else { "" })
     }
   }
 }
 
-fn show_bag(bag: Bag, place: Str, depth: Size) {
+fn show_loose_bag(vault: Vault, bag: Bag, place: Str) {
+  star = if is_tempting(vault, :bag(bag)) { " *" } else { "" }
+  show_bag(bag, place + star, 0)
+}
+
+fn show_bag(bag: Bag, remark: Str, depth: Size) {
   margin = "│ ".repeat(depth)
   line(margin, [
     Run {
       text: "{bag.letter} {bag.color().name} bag",
       style: Style { ..ink(bag.color()), bold: true },
     },
-    Run { text: " {place}", style: Style { bold: true } },
+    Run { text: remark, style: Style { bold: true } },
   ])
   line(margin, [Run { text: words.quoted(bag.label), style: Style { italic: true } }])
 

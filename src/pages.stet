@@ -17,7 +17,7 @@ const keys = [
 const regulations = [
   "Carry everything on the ticket to the CLAIM counter, in one bag.",
   "After each move, an open bag swallows whatever is under you or on the four tiles beside "
-    + "you, if its label describes it.",
+    + "you, if its label describes it. A * marks what it describes.",
   "Labels are judged as things stood at the start of the turn. A bag holds whatever its inner "
     + "bags hold.",
   "An open bag that fits its own label spills, rather than swallow itself.",

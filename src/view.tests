@@ -90,3 +90,11 @@ test "the ledger explains every swallowing, and forgets those that are undone" {
   expect screen.count("Bag A swallows") == 5 and screen.count("because its label says") == 5
   expect press(edit game, "luuuul").count("Bag A swallows") == 4
 }
+
+test "a star marks what the label in hand describes, even if that's its own bag" {
+  var game = Game.new(0)
+  expect press(edit game, "dd").count("*") == 0
+  screen = press(edit game, " ")
+  expect screen.count("red *") == 5 and screen.count("*") == 5
+  expect press(edit game, "nnnndd sassx").contains("A red bag in hand, shut *")
+}
