@@ -12,10 +12,24 @@ import ./words
 // A panel's border takes a cell on each side.
 const border = 2
 
+const min_columns = 80
+const min_rows = 24
+
 const key_summary = "←↑↓→ walk  Space lift/drop  E open/shut  X swap labels  U undo  ? help  Q quit"
 
 // This runs again after every key, so change the state only inside a handler.
 pub fn show(edit game: Game) {
+  ui.with_size((columns, rows) => {
+    if columns >= min_columns and rows >= min_rows { return show_page(edit game) }
+    ui.text(
+      "The vault needs a window of {min_columns} by {min_rows}. Enlarge it, or press Q to quit."
+    )
+  })
+
+  if is_typed('q') { ui.quit() }
+}
+
+fn show_page(edit game: Game) {
   match game.page {
     :room => show_room(game)
     :handbook => pages.handbook()
@@ -32,7 +46,6 @@ pub fn show(edit game: Game) {
 
   if ui.is_pressed(:char('?')) { toggle(edit game, :handbook) }
   if is_typed('l') { toggle(edit game, :ledger) }
-  if is_typed('q') { ui.quit() }
 }
 
 fn toggle(edit game: Game, page: Page) {

@@ -98,3 +98,12 @@ test "a star marks what the label in hand describes, even if that's its own bag"
   expect screen.count("red *") == 5 and screen.count("*") == 5
   expect press(edit game, "nnnndd sassx").contains("A red bag in hand, shut *")
 }
+
+test "a window that's too small says so, and still quits" (columns: u8, rows: u8) {
+  var game = Game.new(0), session = ui.Session.new((Int(columns), Int(rows)))
+  session.send_keys("dq")
+  frame = session.render((edit provider) => with ui.View = edit provider { show(edit game) })
+  fits = columns >= 80 and rows >= 24
+  expect session.has_quit() and game.visit().turns.size == if fits { 1 } else { 0 }
+  if columns >= 30 and rows >= 4 { expect frame.text().contains("needs a window") == not fits }
+}
