@@ -1,4 +1,5 @@
 // The rules of a turn. This module knows nothing about the screen.
+import ./census { Entry, copies }
 import ./inspector { Inspector }
 import ./plan { Direction, Plan, Spot }
 import ./things { Bag, Item, Label, Sought, Thing }
@@ -53,9 +54,19 @@ pub fn Vault.new(take plan: Plan, clerk: Spot, take floor: List<Lying>) -> Vault
   Vault { plan, clerk, floor }
 }
 
+// Counts an entry wherever it is: on the floor, in hand, or inside any bag.
+pub spec fn Vault.census(self, entry: Entry) -> Int {
+  in_hand = if @hand is some(held) { copies(:bag(held), entry) } else { 0 }
+  in_hand + @floor.sum(lying => copies(lying.thing, entry))
+}
+
 // Plays one turn, or fails with a Refusal. The clerk acts, and then the open bag does. No action
 // changes what any bag holds, so labels are judged against the contents at the start of the turn.
 pub fn Vault.play(edit self, action: Action) -> List<Event> {
+  // No item, bag or label is ever duplicated or lost.
+  claim every entry: Entry { @census(entry) == (old self).census(entry) }
+  claim if fails { identical(self, old self) }
+
   var events = @act(action)
   if @feed() is some(event) { events.push(event) }
   events
@@ -123,6 +134,9 @@ fn Vault.walk(edit self, direction: Direction) -> List<Event> {
 }
 
 fn Vault.exchange(edit self) -> List<Event> {
+  claim every entry: Entry { @census(entry) == (old self).census(entry) }
+  claim if fails { identical(self, old self) }
+
   found = @underfoot()
   if found is none and @hand is none { fail Refusal.empty_handed }
 
@@ -143,6 +157,9 @@ fn Vault.exchange(edit self) -> List<Event> {
 }
 
 fn Vault.swap_labels(edit self) -> Event {
+  claim every entry: Entry { @census(entry) == (old self).census(entry) }
+  claim if fails { identical(self, old self) }
+
   var held = @hand else fail Refusal.empty_handed
   var (at, other) = @underfoot() else fail Refusal.no_bag_underfoot
   swap(edit held.label, edit other.label)
@@ -166,6 +183,9 @@ fn Vault.feed(edit self) -> Event? {
 
 // Everything is judged before anything moves.
 fn Vault.swallow(edit self, held: Bag) -> Event? {
+  proved require @hand == held
+  claim every entry: Entry { @census(entry) == (old self).census(entry) }
+
   meal = @floor.filter(lying => is_prey(lying, @clerk, held.label)).map(lying => lying.thing)
   if meal.is_empty() { return none }
 
@@ -180,6 +200,9 @@ fn is_prey(lying: Lying, clerk: Spot, label: Label) -> Bool {
 
 // The bag falls shut, or it would spill again on every turn.
 fn Vault.spill(edit self, held: Bag) -> Event {
+  proved require @hand == held
+  claim every entry: Entry { @census(entry) == (old self).census(entry) }
+
   free = @free_spots()
   for at, thing in held.contents {
     // What's left when the floor is full lands in a heap at the clerk's feet.
