@@ -15,3 +15,11 @@ pub spec fn copies(thing: Thing, entry: Entry) -> Int {
 spec fn on_outside(bag: Bag, entry: Entry) -> Int {
   if entry == :bag(bag.letter) or entry == :label(bag.label) { 1 } else { 0 }
 }
+
+// Whether two things are the same, contents and all, apart from the label on the outside.
+pub spec fn is_same_load(a: Thing, b: Thing) -> Bool {
+  match a {
+    :item(_) => a == b
+    :bag(bag) => b is :bag(other) and bag == Bag { ..other, label: bag.label }
+  }
+}

@@ -1,5 +1,5 @@
 // The rules of a turn. This module knows nothing about the screen.
-import ./census { Entry, copies }
+import ./census { Entry, copies, is_same_load }
 import ./inspector { Inspector }
 import ./plan { Direction, Plan, Spot }
 import ./things { Bag, Item, Label, Sought, Thing }
@@ -60,12 +60,56 @@ pub spec fn Vault.census(self, entry: Entry) -> Int {
   in_hand + @floor.sum(lying => copies(lying.thing, entry))
 }
 
+// Counts the things like this one that aren't inside any bag.
+spec fn Vault.loose(self, thing: Thing) -> Int {
+  in_hand = if @hand is some(held) and is_same_load(:bag(held), thing) { 1 } else { 0 }
+  in_hand + @floor.count(lying => is_same_load(lying.thing, thing))
+}
+
+spec fn is_within_reach(clerk: Spot, spot: Spot) -> Bool {
+  (spot.x == clerk.x and -1 <= spot.y - clerk.y <= 1)
+    or (spot.y == clerk.y and -1 <= spot.x - clerk.x <= 1)
+}
+
+// Whether a bag took part in the turn by itself, and so may have changed what it holds.
+spec fn is_bags_doing(event: Event) -> Bool {
+  event is :swallowed(_, _) | :spilled(_) | :everted(_)
+}
+
 // Plays one turn, or fails with a Refusal. The clerk acts, and then the open bag does. No action
 // changes what any bag holds, so labels are judged against the contents at the start of the turn.
 pub fn Vault.play(edit self, action: Action) -> List<Event> {
   // No item, bag or label is ever duplicated or lost.
   claim every entry: Entry { @census(entry) == (old self).census(entry) }
   claim if fails { identical(self, old self) }
+
+  // Nothing goes into or out of a bag without a report of it.
+  claim if succeeds and not result.any(event => is_bags_doing(event)) {
+    every thing: Thing { @loose(thing) == (old self).loose(thing) }
+  }
+
+  // The label in a report is the one in hand, and it describes all that was swallowed. The bag and
+  // its meal were judged with the contents that they had at the start of the turn.
+  claim if succeeds and result.last() is some(:swallowed(bag, meal)) {
+    @hand is some(fed)
+      and fed.label == bag.label
+      and fed.contents == bag.contents + meal
+      and old @hand is some(held)
+      and is_same_load(:bag(held), :bag(bag))
+      and not bag.would_swallow_itself()
+      and every thing in meal {
+        bag.label.describes(thing) and any lying in old @floor {
+          is_within_reach(@clerk, lying.spot) and is_same_load(lying.thing, thing)
+        }
+      }
+  }
+
+  // An open bag leaves nothing within reach that its label describes.
+  claim if succeeds and @is_open and @hand is some(held) {
+    every lying in @floor {
+      not (is_within_reach(@clerk, lying.spot) and held.label.describes(lying.thing))
+    }
+  }
 
   var events = @act(action)
   if @feed() is some(event) { events.push(event) }
@@ -88,6 +132,12 @@ pub fn Vault.underfoot(self) -> (Size, Bag)? {
 }
 
 fn Vault.act(edit self, action: Action) -> List<Event> {
+  // The clerk never changes what a bag holds.
+  claim every thing: Thing { @loose(thing) == (old self).loose(thing) }
+  claim if succeeds {
+    every event in result { not is_bags_doing(event) }
+  }
+
   if @is_finished() { fail Refusal.finished }
 
   // Otherwise the clerk could fetch something past the inspector once the search was over.
@@ -176,6 +226,22 @@ fn Vault.open_or_shut(edit self) -> Event {
 
 // Gives the open bag its part of the turn.
 fn Vault.feed(edit self) -> Event? {
+  claim if not old @is_open { result is none and identical(self, old self) }
+
+  // An open bag that fits its own label spills everything, and swallows nothing. It turns inside
+  // out just when the label contradicts itself.
+  claim if old @is_open and old @hand is some(held) and held.would_swallow_itself() {
+    @hand is some(limp)
+      and limp.contents.is_empty()
+      and (limp.is_inside_out != held.is_inside_out) == held.contradicts_itself()
+      and @floor.map(lying => lying.thing) == (old @floor).map(lying => lying.thing) + held.contents
+  }
+
+  // No other bag spills.
+  claim if result is some(:spilled(bag) | :everted(bag)) {
+    old @hand == bag and bag.would_swallow_itself()
+  }
+
   if not @is_open { return none }
   held = try @hand
   if held.would_swallow_itself() { @spill(held) } else { @swallow(held) }
