@@ -5,10 +5,28 @@ import ./things { Label, Thing }
 // one of depth 2 opens the bags in that, and so on.
 pub data Inspector { name: Text, forbids: Label, depth: Size }
 
+// Lists all that a search of this depth brings to light.
+spec fn exposed(thing: Thing, depth: Int) -> [Thing] {
+  if depth > 0 and thing is :bag(bag) {
+    [thing] + bag.contents.flat_map(inner => exposed(inner, depth - 1))
+  } else {
+    [thing]
+  }
+}
+
+pub spec fn Inspector.objects_to(self, thing: Thing) -> Bool {
+  any seen in exposed(thing, @depth) { @forbids.describes(seen) }
+}
+
 // Returns the first forbidden thing that the search turns up.
 pub fn Inspector.search(self, thing: Thing) -> Thing? { find(@forbids, thing, @depth) }
 
 fn find(label: Label, thing: Thing, depth: Size) -> Thing? {
+  claim match result {
+    some(found) => label.describes(found) and exposed(thing, depth).has(found)
+    none => every seen in exposed(thing, depth) { not label.describes(seen) }
+  }
+
   if label.describes(thing) { return thing }
   if depth > 0 and thing is :bag(bag) {
     for inner in bag.contents {

@@ -49,6 +49,10 @@ pub type Vault {
   // Only the bag in hand can be open.
   pub readonly is_open: Bool = false,
 }
+  // Nobody stands at a checkpoint with an open bag, or with anything that the search would find.
+  claim if @plan.tile(@clerk) is :checkpoint(inspector) and @hand is some(held) {
+    not @is_open and not inspector.objects_to(:bag(held))
+  }
 
 pub fn Vault.new(take plan: Plan, clerk: Spot, take floor: List<Lying>) -> Vault {
   Vault { plan, clerk, floor }
@@ -70,6 +74,8 @@ spec fn is_within_reach(clerk: Spot, spot: Spot) -> Bool {
   (spot.x == clerk.x and -1 <= spot.y - clerk.y <= 1)
     or (spot.y == clerk.y and -1 <= spot.x - clerk.x <= 1)
 }
+
+spec fn Vault.is_watched(self) -> Bool { @plan.tile(@clerk) is :checkpoint(_) }
 
 // Whether a bag took part in the turn by itself, and so may have changed what it holds.
 spec fn is_bags_doing(event: Event) -> Bool {
@@ -109,6 +115,11 @@ pub fn Vault.play(edit self, action: Action) -> List<Event> {
     every lying in @floor {
       not (is_within_reach(@clerk, lying.spot) and held.label.describes(lying.thing))
     }
+  }
+
+  // An inspector stops nobody without cause.
+  claim if fails Refusal.stopped(inspector, _) {
+    @hand is some(held) and inspector.objects_to(:bag(held))
   }
 
   var events = @act(action)
@@ -184,6 +195,7 @@ fn Vault.walk(edit self, direction: Direction) -> List<Event> {
 }
 
 fn Vault.exchange(edit self) -> List<Event> {
+  proved require not @is_watched()
   claim every entry: Entry { @census(entry) == (old self).census(entry) }
   claim if fails { identical(self, old self) }
 
@@ -207,6 +219,7 @@ fn Vault.exchange(edit self) -> List<Event> {
 }
 
 fn Vault.swap_labels(edit self) -> Event {
+  proved require not @is_watched()
   claim every entry: Entry { @census(entry) == (old self).census(entry) }
   claim if fails { identical(self, old self) }
 
@@ -219,6 +232,8 @@ fn Vault.swap_labels(edit self) -> Event {
 }
 
 fn Vault.open_or_shut(edit self) -> Event {
+  proved require not @is_watched()
+
   held = @hand else fail Refusal.empty_handed
   @is_open = not @is_open
   if @is_open { :opened(held) } else { :shut(held) }
@@ -249,7 +264,7 @@ fn Vault.feed(edit self) -> Event? {
 
 // Everything is judged before anything moves.
 fn Vault.swallow(edit self, held: Bag) -> Event? {
-  proved require @hand == held
+  proved require @is_open and @hand == held
   claim every entry: Entry { @census(entry) == (old self).census(entry) }
 
   meal = @floor.filter(lying => is_prey(lying, @clerk, held.label)).map(lying => lying.thing)
@@ -266,7 +281,7 @@ fn is_prey(lying: Lying, clerk: Spot, label: Label) -> Bool {
 
 // The bag falls shut, or it would spill again on every turn.
 fn Vault.spill(edit self, held: Bag) -> Event {
-  proved require @hand == held
+  proved require @is_open and @hand == held
   claim every entry: Entry { @census(entry) == (old self).census(entry) }
 
   free = @free_spots()
