@@ -1,6 +1,8 @@
-import ./moves { after }
+import ./model { Model }
+import ./moves { action_of, after }
 import ./solutions { solutions }
 import ./things { Thing }
+import ./vault { Action }
 
 fn letters(thing: Thing) -> List<Char> {
   :bag(found) = thing else return []
@@ -20,4 +22,17 @@ test "every room fits the board, has a ticket, and gives each bag its own letter
   expect not start.plan.ticket.is_empty()
   found = start.floor.flat_map(lying => letters(lying.thing))
   expect Set.of(found).size == found.size
+}
+
+// Following the solution for a while first reaches nests that random moves seldom build.
+test "every room agrees with the model" (followed: u8, strays: List<Action>) {
+  for at, room in rooms {
+    opening = solutions[at].char_list().first_items(followed % (room.par + 1)).map(action_of)
+    var vault = copy room.start, model = Model.of(room.start)
+    for action in opening + strays {
+      var is_allowed = true
+      _ = vault.play(action) catch _ { is_allowed = false }
+      expect model.play(action) == is_allowed and model.agrees_with(vault)
+    }
+  }
 }

@@ -1,5 +1,8 @@
+import random
 import ./layout { bag, item, lay_out, wanted }
-import ./moves { after }
+import ./model { Model }
+import ./moves { action_of, after }
+import ./things { Color }
 
 fn two_bags() -> Vault {
   lay_out("@AB.", [bag('A', :tan, :any_of(:key)), bag('B', :blue, :any_of(:hat))])
@@ -164,4 +167,31 @@ test "a bag doesn't spill on the step that delivers it" {
   bags = [bag('A', :tan, :bags_holding(:key)), bag('B', :blue, :bags, [key])]
   vault = after(lay_out("@A.>\n..B.", bags, ticket: [:any_of(:key)]), "d edd")
   expect vault.is_finished() and vault.carries(:any_of(:key))
+}
+
+// The closet is so small that bags often meet, and spills often heap up.
+test "any bags in a closet agree with the model" (
+  looks: [(Color, Label); 4],
+  forbids: Label,
+  depth: u8,
+  seed: u64,
+) {
+  [a, b, c, d] = looks
+  bags = [
+    bag('A', a.0, a.1),
+    bag('B', b.0, b.1, [key, hat]),
+    bag('C', c.0, c.1, [
+      bag('D', d.0, d.1, [item(:red, :owl), item(:tan, :gem)]),
+      item(:jade, :axe),
+    ]),
+  ]
+  inspector = Inspector { name: "Pym", forbids, depth: Size(depth % 4) }
+  var vault = lay_out("@A1.\nBC#c", bags, hats_and_cups, [inspector])
+  var model = Model.of(vault), rng = random.new(seed)
+  for _ in 0..150 {
+    action = action_of("wasd xe".char_list()[rng.below(7)])
+    var is_allowed = true
+    _ = vault.play(action) catch _ { is_allowed = false }
+    expect model.play(action) == is_allowed and model.agrees_with(vault)
+  }
 }

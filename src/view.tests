@@ -107,3 +107,19 @@ test "a window that's too small says so, and still quits" (columns: u8, rows: u8
   expect session.has_quit() and game.visit().turns.size == if fits { 1 } else { 0 }
   if columns >= 30 and rows >= 4 { expect frame.text().contains("needs a window") == not fits }
 }
+
+test "random play cuts nothing off the screen, and can all be undone" (
+  room: u8,
+  followed: u8,
+  strays: List<u8>,
+) {
+  at = room % rooms.size
+  var game = Game.new(at)
+  _ = press(edit game, solutions[at].first_bytes(followed % rooms[at].par))
+  for stray in strays.first_items(40) {
+    expect not press(edit game, "{"wasd xe".char_list()[stray % 7]}").contains("…")
+  }
+
+  while not game.visit().turns.is_empty() { game.undo() }
+  expect game.visit().vault == rooms[at].start
+}
