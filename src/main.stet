@@ -19,8 +19,10 @@ const time_to_stop = 5s
 fn run_on_screen(edit game: Game) -> ui.Ending {
   (ending, received) = terminal.full_screen(time_to_stop, screen => with ScreenIo = screen.io() {
     options = ui.Options { uses_mouse: false, uses_alt: false }
-    ui.run(edit game, options, (edit draft, edit provider) => with ui.View = edit provider {
-      view.show(edit draft)
+
+    // `ui.run` would copy the game at every key, and so get slower as the history grew.
+    ui.run_without_undo(options, (edit provider) => with ui.View = edit provider {
+      view.show(edit game)
     })
   })
 

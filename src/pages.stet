@@ -38,16 +38,17 @@ pub fn handbook() {
 
 // Lists every event in the room, by its turn.
 pub fn ledger(turns: [Turn]) {
-  var lines = List<(Int, Text)>()
-  for at, turn in turns {
-    for event in turn.events { lines.push((at + 1, words.report(event))) }
+  // Only the lines that are on the screen are put into words.
+  var lines = List<(Size, Size)>()
+  for turn in 0..turns.size {
+    for event in 0..turns[turn].events.size { lines.push((turn, event)) }
   }
 
   ui.panel("Ledger", height: :fill, padding: (1, 0), () => {
     if lines.is_empty() { ui.text("Nothing has happened in this room yet.") }
     ui.scroll_list("ledger", lines.size, follows_end: true, at => {
-      (turn, report) = lines[at]
-      entry("turn {turn}", 11, report)
+      (turn, event) = lines[at]
+      entry("turn {turn + 1}", 11, words.report(turns[turn].events[event]))
     })
   })
 }

@@ -1,6 +1,6 @@
 // Types into the built program, PROGRAM, on a terminal of its own, and checks what it draws.
 //
-// Keep this to starting, a key or two and quitting. Test whole screens with a ui.Session.
+// This plays just the first room. Whole screens are tested with a ui.Session.
 import exec
 import net
 import settings
@@ -32,6 +32,14 @@ fn main() {
   wait_for(terminal, edit screen, "Red Things")
   terminal.add("dd ".bytes)
   wait_for(terminal, edit screen, "You lift bag A")
+
+  // Pace for a very long sitting, and then finish the room.
+  terminal.add("ad".repeat(2000).bytes)
+  wait_for(terminal, edit screen, "turn 4003")
+  terminal.add("sassedddwwwddssddwsss".bytes)
+  wait_for(terminal, edit screen, "The ticket is stamped")
+  terminal.add("\r".bytes)
+  wait_for(terminal, edit screen, "Second Thoughts")
   terminal.add("q".bytes)
 
   // Read to the end, since it can't end while the terminal's buffer is full.
