@@ -16,3 +16,23 @@
    label contradicts itself turns inside out too.
 5. An inspector stops me if something forbidden is within the search, and never otherwise.
 6. Every room can be finished, and any turn can be taken back.
+
+## Other rules
+- Only the bag in hand can be open. It reaches the clerk's own tile and the four beside it, after
+  every move, and not just after a step.
+- A bag is shut when it's lifted or put down, after it spills, and at a checkpoint or the counter.
+- Items block the way. Bags don't, and the clerk stands on one to lift it or swap labels with it.
+- A color or a kind on a label describes the thing itself, and not what it holds.
+- A label that's swapped onto an open bag applies in that same turn, since no contents have changed.
+- A bag that spills swallows nothing in that turn. Its inner bags come out still packed.
+- Spilled things land, in the order they went in, on the nearest bare floor: north, east, south and
+  then west. They tumble over other things, but not over a wall, a checkpoint or the counter. What
+  has no room lands in a heap at the clerk's feet.
+- A bag that's inside out is gray, and keeps its label. Another contradiction turns it back.
+- An inspector searches on every step onto the checkpoint, from either side. The search covers the
+  bag in hand and a set number of layers in it, though a label such as "bags holding an axe" is
+  judged at any depth. At a checkpoint the clerk can only walk.
+- The counter accepts property at any depth, and doesn't mind what else is in the bag.
+- A refused move takes no turn.
+- A room keeps its state when the player leaves it. Undo and restart keep its stamp and best score,
+  and a restart can't be undone.
