@@ -15,7 +15,8 @@ const border = 2
 const min_columns = 80
 const min_rows = 24
 
-const key_summary = "←↑↓→ walk  Space lift/drop  E open/shut  X swap labels  U undo  ? help  Q quit"
+const key_summary =
+  "←↑↓→ walk  Space lift/drop  E open/shut  " + "X swap labels  U undo  ? help  Q quit"
 
 // This runs again after every key, so change the state only inside a handler.
 pub fn show(edit game: Game) {
@@ -70,15 +71,14 @@ fn show_room(game: Game) {
 fn show_heading(game: Game) {
   visit = game.visit()
   best = if visit.best is some(turns) { "best {turns} · " } else { "" }
+  stamps = "{game.stamp_count()}/{rooms.size}"
   ui.row(() => {
     ui.label(
       "{game.room_index + 1}. {game.room().title}",
       style: Style { bold: true },
       width: :fill,
     )
-    ui.label(
-      "turn {visit.turns.size} · {best}par {game.room().par} · {game.stamp_count()}/{rooms.size} stamped"
-    )
+    ui.label("turn {visit.turns.size} · {best}par {game.room().par} · {stamps} stamped")
   })
 }
 

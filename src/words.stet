@@ -58,17 +58,22 @@ pub fn report(event: Event) -> Text {
   match event {
     :lifted(bag) => "You lift bag {bag.letter}, labeled {quoted(bag.label)}."
     :put_down(bag) => "You put down bag {bag.letter}."
-    :relabeled(held, other) => "Bag {held.letter} now says {quoted(held.label)}, and bag {other.letter} says {quoted(other.label)}."
+    :relabeled(held, other) => "Bag {held.letter} now says {quoted(held.label)}, "
+      + "and bag {other.letter} says {quoted(other.label)}."
     :opened(bag) => "You open bag {bag.letter}."
     :shut(bag) => "You shut bag {bag.letter}."
     :passed(inspector, bag) =>
       "Inspector {inspector.name} finds nothing amiss, and hands bag {bag.letter} back shut."
     :delivered => "The ticket is stamped, and the owner goes home happy."
-    :swallowed(bag, meal) => "Bag {bag.letter} swallows {series(meal.map(thing_name))}, because its label says {quoted(bag.label)}."
-    :spilled(bag) => "Bag {bag.letter} fits its own label, {quoted(bag.label)}, and would swallow itself. It spills {spillage(bag)} instead."
+    :swallowed(bag, meal) => "Bag {bag.letter} swallows {series(meal.map(thing_name))}, "
+      + "because its label says {quoted(bag.label)}."
+    :spilled(bag) =>
+      "Bag {bag.letter} fits its own label, {quoted(bag.label)}, and would swallow itself. "
+        + "It spills {spillage(bag)} instead."
     :everted(bag) => {
       side = if bag.is_inside_out { "right side out" } else { "inside out" }
-      "Bag {bag.letter} fits its own label, {quoted(bag.label)}, unless it swallows itself. The contradiction turns it {side}, spilling {spillage(bag)}."
+      "Bag {bag.letter} fits its own label, {quoted(bag.label)}, unless it swallows itself. "
+        + "The contradiction turns it {side}, spilling {spillage(bag)}."
     }
   }
 }
@@ -83,7 +88,9 @@ pub fn complaint(refusal: Refusal) -> Text {
     :blocked(item) => "The {item_name(item)} is in the way, and clerks may only handle bags."
     :empty_handed => "You need a bag. Stand on one and press Space."
     :no_bag_underfoot => "To swap labels, carry one bag and stand on another."
-    :stopped(inspector, found) => "Inspector {inspector.name} points at {thing_name(found)} and bars the way: no {quoted(inspector.forbids)}."
+    :stopped(inspector, found) =>
+      "Inspector {inspector.name} points at {thing_name(found)} and bars the way: "
+        + "no {quoted(inspector.forbids)}."
     :watched(inspector) => "Not while Inspector {inspector.name} is watching. Move along."
     :missing(sought) => "The owner is still waiting for {series(sought.map(sought_name))}."
     :finished => "This ticket is already stamped."
