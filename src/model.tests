@@ -18,9 +18,11 @@ pub data Model {
   is_open: Bool = false,
 }
 
-pub fn Model.of(start: Vault) -> Model {
-  var model = Model { rows: start.plan.rows, ticket: start.plan.ticket, clerk: start.clerk }
-  for lying in start.floor { model.enter(lying.thing, :on_floor(lying.spot)) }
+pub fn Model.of(vault: Vault) -> Model {
+  var model = Model { rows: vault.plan.rows, ticket: vault.plan.ticket, clerk: vault.clerk }
+  for lying in vault.floor { model.enter(lying.thing, :on_floor(lying.spot)) }
+  if vault.hand is some(held) { model.enter(:bag(held), :in_hand) }
+  model.is_open = vault.is_open
   model
 }
 
@@ -73,6 +75,14 @@ fn Model.fits(self, label: Label, thing: Thing) -> Bool {
     :bags_holding_no(kind) => is_bag and not inside.any(it => answers(it, :any_of(kind)))
     :bags_holding_no_bag => is_bag and not inside.any(it => it is :bag(_))
   }
+}
+
+pub fn Model.is_starred(self, thing: Thing) -> Bool {
+  @at(:in_hand).first() is some(:bag(held)) and @fits(held.label, thing)
+}
+
+pub fn Model.carries(self, sought: Sought) -> Bool {
+  @at(:in_hand).flat_map(bag => [bag] + @within(bag)).any(thing => answers(thing, sought))
 }
 
 fn color_of(thing: Thing) -> Color {
@@ -132,10 +142,7 @@ fn Model.walk(edit self, target: Spot) -> Bool {
       seen = held + held.flat_map(bag => @within(bag, inspector.depth))
       not seen.any(thing => @fits(inspector.forbids, thing))
     }
-    :counter => {
-      load = held + held.flat_map(bag => @within(bag))
-      @ticket.all(sought => load.any(thing => answers(thing, sought)))
-    }
+    :counter => @ticket.all(sought => @carries(sought))
   }
 
   if not is_allowed { return false }

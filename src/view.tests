@@ -1,10 +1,12 @@
 // A Session runs the view with no terminal.
+import ./moves { action_of }
 import ./plan { Spot }
+import ./screen { Picture, caption, orders, page_text }
 import ./solutions { solutions }
 
 // Types the keys, and returns the text on the screen.
-fn press(edit game: Game, keys: Str) -> Text {
-  var session = ui.Session.new((80, 24))
+fn press(edit game: Game, keys: Str, rows: Int = 24) -> Text {
+  var session = ui.Session.new((80, rows))
   session.send_keys(keys)
   session.render((edit provider) => with ui.View = edit provider { show(edit game) }).text()
 }
@@ -122,4 +124,68 @@ test "random play cuts nothing off the screen, and can all be undone" (
 
   while not game.visit().turns.is_empty() { game.undo() }
   expect game.visit().vault == rooms[at].start
+}
+
+const last_room: [u8] = embed "golden/last_room.txt"
+
+test "a whole screen, with a bag in a bag and most of the ticket in hand" {
+  var game = Game.new(11)
+  expect press(edit game, solutions[11].first_bytes(32)).lines() == last_room.utf8_lossy().lines()
+}
+
+// Presses the keys one at a time, and reads all of the room from the screen after each.
+fn expect_true_screens(edit game: Game, keys: Str) {
+  for key in keys.chars {
+    screen = press(edit game, "{key}")
+    vault = game.visit().vault
+    expect Picture.read(screen) == Picture.of(vault)
+
+    events = game.visit().turns.flat_map(turn => turn.events)
+    news = game.refusal.map(words.complaint) else events.last().map(words.report)
+    var expected = orders(vault)
+    if news is some(text) { expected.add(" {text}") }
+    if vault.is_finished() and game.refusal is none {
+      expected.add(" Press Enter for the next room.")
+    }
+
+    expect caption(screen) == expected
+  }
+}
+
+test "the screen shows all that's in the room, at every step of its solution" {
+  at = each(0..rooms.size)
+  var game = Game.new(at)
+  expect_true_screens(edit game, "r{solutions[at]}d")
+}
+
+test "the screen shows all that's in the room, wherever the player strays" (
+  room: u8,
+  followed: u8,
+  strays: List<u8>,
+) {
+  at = room % rooms.size
+  var game = Game.new(at)
+  _ = press(edit game, solutions[at].first_bytes(followed % rooms[at].par))
+  keys = strays.first_items(40).map(stray => "{"wasd xeu".char_list()[stray % 8]}")
+  expect_true_screens(edit game, keys.join(""))
+}
+
+test "the ledger gives every event of a room's solution, in order and by its turn" {
+  at = each(0..rooms.size)
+  var game = Game.new(at), vault = copy rooms[at].start, entries = List<Text>()
+  for turn, key in solutions[at].char_list() {
+    for event in vault.play(action_of(key)) {
+      entries.push("turn {turn + 1} {words.report(event)}")
+    }
+  }
+
+  expect page_text(press(edit game, "{solutions[at]}l", rows: 60)) == entries.join(" ")
+}
+
+test "a long ledger opens at its end, and scrolls back to the first swallowing" {
+  var game = Game.new(0)
+  first = "turn 8 Bag A swallows the red hat"
+  text = page_text(press(edit game, "dd esass{"e".repeat(40)}l"))
+  expect text.ends_with("turn 48 You open bag A.") and not text.contains(first)
+  expect page_text(press(edit game, "\x1b[A".repeat(40))).contains(first)
 }
