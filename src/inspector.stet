@@ -1,4 +1,5 @@
 // Inspectors, who search the clerk's bag at a checkpoint.
+import ./meaning { fits }
 import ./things { Label, Thing }
 
 // An inspector of depth 0 looks only at the outside of the bag in hand. One of depth 1 opens it,
@@ -15,7 +16,7 @@ spec fn exposed(thing: Thing, depth: Int) -> [Thing] {
 }
 
 pub spec fn Inspector.objects_to(self, thing: Thing) -> Bool {
-  any seen in exposed(thing, @depth) { @forbids.describes(seen) }
+  any seen in exposed(thing, @depth) { fits(seen, @forbids) }
 }
 
 // Returns the first forbidden thing that the search turns up.
@@ -23,8 +24,8 @@ pub fn Inspector.search(self, thing: Thing) -> Thing? { find(@forbids, thing, @d
 
 fn find(label: Label, thing: Thing, depth: Size) -> Thing? {
   claim match result {
-    some(found) => label.describes(found) and exposed(thing, depth).has(found)
-    none => every seen in exposed(thing, depth) { not label.describes(seen) }
+    some(found) => fits(found, label) and exposed(thing, depth).has(found)
+    none => every seen in exposed(thing, depth) { not fits(seen, label) }
   }
 
   if label.describes(thing) { return thing }

@@ -1,4 +1,5 @@
 // The lost property: items, and labeled bags that hold items and other bags.
+import ./meaning { fits, fits_own_label, includes, inside, is_contradiction, unpacked }
 
 pub type Color = red | blue | gold | jade | tan | gray
 
@@ -45,6 +46,8 @@ pub type Thing = item(Item) | bag(Bag)
 pub type Sought = any_of(Kind) | item(Item) | bag(Char)
 
 pub fn Thing.is_or_holds(self, sought: Sought) -> Bool {
+  claim result == includes(unpacked(self), sought)
+
   match self {
     :item(item) => sought == :item(item) or sought == :any_of(item.kind)
     :bag(bag) => sought == :bag(bag.letter) or bag.holds(sought)
@@ -52,9 +55,15 @@ pub fn Thing.is_or_holds(self, sought: Sought) -> Bool {
 }
 
 // A bag holds whatever its inner bags hold, at any depth.
-fn Bag.holds(self, sought: Sought) -> Bool { @contents.any(thing => thing.is_or_holds(sought)) }
+fn Bag.holds(self, sought: Sought) -> Bool {
+  claim result == includes(inside(self), sought)
+
+  @contents.any(thing => thing.is_or_holds(sought))
+}
 
 pub fn Label.describes(self, thing: Thing) -> Bool {
+  claim result == fits(thing, self)
+
   match thing {
     :item(item) => self == :colored(item.color) or self == :any_of(item.kind)
     :bag(bag) => @describes_bag(bag)
@@ -62,6 +71,8 @@ pub fn Label.describes(self, thing: Thing) -> Bool {
 }
 
 pub fn Label.describes_bag(self, bag: Bag) -> Bool {
+  claim result == fits(:bag(bag), self)
+
   match self {
     :colored(color) => bag.color() == color
     :any_of(_) => false
@@ -74,10 +85,16 @@ pub fn Label.describes_bag(self, bag: Bag) -> Bool {
   }
 }
 
-pub fn Bag.would_swallow_itself(self) -> Bool { @label.describes_bag(self) }
+pub fn Bag.would_swallow_itself(self) -> Bool {
+  claim result == fits_own_label(self)
+
+  @label.describes_bag(self)
+}
 
 // The label calls for the bag to swallow itself, but wouldn't describe it once it had.
 pub fn Bag.contradicts_itself(self) -> Bool {
+  claim result == is_contradiction(self)
+
   gorged = Bag { ..self, contents: @contents + [:bag(self)] }
   @would_swallow_itself() and not gorged.would_swallow_itself()
 }

@@ -1,6 +1,7 @@
 // The rules of a turn. This module knows nothing about the screen.
 import ./census { Entry, copies, is_same_load }
 import ./inspector { Inspector }
+import ./meaning { fits, fits_own_label, is_contradiction }
 import ./plan { Direction, Plan, Spot }
 import ./things { Bag, Item, Label, Sought, Thing }
 
@@ -102,9 +103,9 @@ pub fn Vault.play(edit self, action: Action) -> List<Event> {
       and fed.contents == bag.contents + meal
       and old @hand is some(held)
       and is_same_load(:bag(held), :bag(bag))
-      and not bag.would_swallow_itself()
+      and not fits_own_label(bag)
       and every thing in meal {
-        bag.label.describes(thing) and any lying in old @floor {
+        fits(thing, bag.label) and any lying in old @floor {
           is_within_reach(@clerk, lying.spot) and is_same_load(lying.thing, thing)
         }
       }
@@ -113,7 +114,7 @@ pub fn Vault.play(edit self, action: Action) -> List<Event> {
   // An open bag leaves nothing within reach that its label describes.
   claim if succeeds and @is_open and @hand is some(held) {
     every lying in @floor {
-      not (is_within_reach(@clerk, lying.spot) and held.label.describes(lying.thing))
+      not (is_within_reach(@clerk, lying.spot) and fits(lying.thing, held.label))
     }
   }
 
@@ -245,16 +246,16 @@ fn Vault.feed(edit self) -> Event? {
 
   // An open bag that fits its own label spills everything, and swallows nothing. It turns inside
   // out just when the label contradicts itself.
-  claim if old @is_open and old @hand is some(held) and held.would_swallow_itself() {
+  claim if old @is_open and old @hand is some(held) and fits_own_label(held) {
     @hand is some(limp)
       and limp.contents.is_empty()
-      and (limp.is_inside_out != held.is_inside_out) == held.contradicts_itself()
+      and (limp.is_inside_out != held.is_inside_out) == is_contradiction(held)
       and @floor.map(lying => lying.thing) == (old @floor).map(lying => lying.thing) + held.contents
   }
 
   // No other bag spills.
   claim if result is some(:spilled(bag) | :everted(bag)) {
-    old @hand == bag and bag.would_swallow_itself()
+    old @hand == bag and fits_own_label(bag)
   }
 
   if not @is_open { return none }
