@@ -1,4 +1,5 @@
 // The lost property: items, and labeled bags that hold items and other bags.
+import ./census { copies }
 import ./meaning { fits, fits_own_label, includes, inside, is_contradiction, unpacked }
 
 pub type Color = red | blue | gold | jade | tan | gray
@@ -41,6 +42,27 @@ pub fn Bag.color(self) -> Color {
 }
 
 pub type Thing = item(Item) | bag(Bag)
+
+// Lists the letter of every bag among these things, at any depth.
+pub fn letters_in(things: [Thing]) -> List<Char> {
+  claim every letter: Char {
+    result.count_of(letter) == things.sum(thing => copies(thing, :bag(letter)))
+  }
+
+  var letters = List<Char>()
+  for at, thing in things {
+    invariant every letter: Char {
+      letters.count_of(letter) == things[..at].sum(done => copies(done, :bag(letter)))
+    }
+
+    if thing is :bag(bag) {
+      letters.push(bag.letter)
+      letters += letters_in(bag.contents)
+    }
+  }
+
+  letters
+}
 
 // Something to look for among a bag's contents.
 pub type Sought = any_of(Kind) | item(Item) | bag(Char)

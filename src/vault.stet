@@ -1,9 +1,9 @@
 // The rules of a turn. This module knows nothing about the screen.
-import ./census { Entry, copies, is_same_load }
+import ./census { Entry, copies, is_same_load, is_untangled, single_bags_are_untangled }
 import ./inspector { Inspector }
 import ./meaning { fits, fits_own_label, is_contradiction }
 import ./plan { Direction, Plan, Spot }
-import ./things { Bag, Item, Label, Sought, Thing }
+import ./things { Bag, Item, Label, Sought, Thing, letters_in }
 
 pub type Action =
   | walk(Direction)
@@ -55,8 +55,39 @@ pub type Vault {
     not @is_open and not inspector.objects_to(:bag(held))
   }
 
+  // No bag is in two places.
+  claim every letter: Char { @census(:bag(letter)) <= 1 }
+
+// Every bag needs its own letter. The rooms are constants, so the build checks theirs.
 pub fn Vault.new(take plan: Plan, clerk: Spot, take floor: List<Lying>) -> Vault {
+  letters = letters_in(floor.map(lying => lying.thing))
+  if letters.any(letter => letters.count(it => it == letter) > 1) {
+    panic("two bags share a letter")
+  }
+
   Vault { plan, clerk, floor }
+}
+
+// No bag is inside itself, whether it's in hand, on the floor or in another bag.
+pub proof fn no_bag_is_inside_itself(vault: Vault) {
+  claim if vault.hand is some(held) { is_untangled(:bag(held)) }
+  claim every lying in vault.floor { is_untangled(lying.thing) }
+
+  if vault.hand is some(held) {
+    prove every letter: Char {
+      copies(:bag(held), :bag(letter)) <= vault.census(:bag(letter))
+    }
+
+    single_bags_are_untangled(:bag(held))
+  }
+
+  prove every lying in vault.floor { is_untangled(lying.thing) } by {
+    prove every letter: Char {
+      copies(lying.thing, :bag(letter)) <= vault.census(:bag(letter))
+    }
+
+    single_bags_are_untangled(lying.thing)
+  }
 }
 
 // Counts an entry wherever it is: on the floor, in hand, or inside any bag.
