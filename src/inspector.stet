@@ -19,6 +19,10 @@ pub spec fn Inspector.objects_to(self, thing: Thing) -> Bool {
   any seen in exposed(thing, @depth) { fits(seen, @forbids) }
 }
 
+pub spec fn Inspector.may_point_at(self, found: Thing, searched: Thing) -> Bool {
+  exposed(searched, @depth).has(found) and fits(found, @forbids)
+}
+
 // Returns the first forbidden thing that the search turns up.
 pub fn Inspector.search(self, thing: Thing) -> Thing? { find(@forbids, thing, @depth) }
 

@@ -13,6 +13,9 @@ pub table Direction | dx: Int | dy: Int {
 pub data Spot { x: Int, y: Int }
 
 pub fn Spot.toward(self, direction: Direction) -> Spot {
+  claim result.x - @x == Int(direction is :east) - Int(direction is :west)
+  claim result.y - @y == Int(direction is :south) - Int(direction is :north)
+
   Spot { x: @x + direction.dx, y: @y + direction.dy }
 }
 
@@ -26,6 +29,12 @@ pub data Plan { rows: List<List<Tile>>, ticket: List<Sought> }
 
 // Everything beyond the edge of the plan is wall.
 pub fn Plan.tile(self, spot: Spot) -> Tile {
+  claim if 0 <= spot.y < @rows.size and 0 <= spot.x < @rows[spot.y].size {
+    result == @rows[spot.y][spot.x]
+  } else {
+    result is :wall
+  }
+
   row = @rows.get(spot.y) else return :wall
   row.get(spot.x) else :wall
 }

@@ -3,6 +3,7 @@ import ./census { Entry, copies, is_same_load, is_untangled, single_bags_are_unt
 import ./inspector { Inspector }
 import ./meaning { fits, fits_own_label, is_contradiction }
 import ./plan { Direction, Plan, Spot }
+import ./rulings { bag_underfoot, is_carried, is_reason }
 import ./things { Bag, Item, Label, Sought, Thing, letters_in }
 
 pub type Action =
@@ -154,6 +155,19 @@ pub fn Vault.play(edit self, action: Action) -> List<Event> {
     @hand is some(held) and inspector.objects_to(:bag(held))
   }
 
+  // A move is refused just when there's a reason, and the reason that's given is true.
+  claim if fails Refusal(refusal) { is_reason(refusal, old self, action) }
+  claim if succeeds {
+    every refusal: Refusal { not is_reason(refusal, old self, action) }
+  }
+
+  // The clerk goes where the player said, and the walls and the inspectors stay put.
+  claim if succeeds {
+    @clerk == if action is :walk(direction) { (old @clerk).toward(direction) } else { old @clerk }
+  }
+
+  claim @plan == old @plan
+
   var events = @act(action)
   if @feed() is some(event) { events.push(event) }
   events
@@ -162,11 +176,19 @@ pub fn Vault.play(edit self, action: Action) -> List<Event> {
 pub fn Vault.is_finished(self) -> Bool { @plan.tile(@clerk) is :counter }
 
 pub fn Vault.carries(self, sought: Sought) -> Bool {
+  claim result == is_carried(self, sought)
+
   @hand is some(held) and Thing.bag(held).is_or_holds(sought)
 }
 
 // Returns the bag that the clerk is standing over, and its position in `floor`.
 pub fn Vault.underfoot(self) -> (Size, Bag)? {
+  claim match result {
+    some((at, bag)) => bag_underfoot(self) == bag
+      and @floor.get(at) == Lying { spot: @clerk, thing: :bag(bag) }
+    none => bag_underfoot(self) is none
+  }
+
   for at, lying in @floor {
     if lying.spot == @clerk and lying.thing is :bag(bag) { return (at, bag) }
   }
