@@ -3,7 +3,9 @@ import ./census { Entry, copies, is_same_load, is_untangled, single_bags_are_unt
 import ./inspector { Inspector }
 import ./meaning { fits, fits_own_label, is_contradiction }
 import ./plan { Direction, Plan, Spot }
-import ./rulings { bag_underfoot, is_carried, is_reason }
+import ./rulings {
+  bag_in_hand, bag_underfoot, is_carried, is_reason, is_true_report, open_bag, self_swallower,
+}
 import ./things { Bag, Item, Label, Sought, Thing, letters_in }
 
 pub type Action =
@@ -55,6 +57,8 @@ pub type Vault {
   claim if @plan.tile(@clerk) is :checkpoint(inspector) and @hand is some(held) {
     not @is_open and not inspector.objects_to(:bag(held))
   }
+
+  claim if @is_open { @hand is not none }
 
   // No bag is in two places.
   claim every letter: Char { @census(:bag(letter)) <= 1 }
@@ -115,6 +119,14 @@ spec fn is_bags_doing(event: Event) -> Bool {
   event is :swallowed(_, _) | :spilled(_) | :everted(_)
 }
 
+// Whether a floor starts with all that lay on an earlier one, in the same spots and packed the
+// same.
+spec fn is_undisturbed(earlier: [Lying], floor: [Lying]) -> Bool {
+  earlier.size <= floor.size and every at, lying in earlier {
+    floor[at].spot == lying.spot and is_same_load(lying.thing, floor[at].thing)
+  }
+}
+
 // Plays one turn, or fails with a Refusal. The clerk acts, and then the open bag does. No action
 // changes what any bag holds, so labels are judged against the contents at the start of the turn.
 pub fn Vault.play(edit self, action: Action) -> List<Event> {
@@ -147,6 +159,43 @@ pub fn Vault.play(edit self, action: Action) -> List<Event> {
   claim if succeeds and @is_open and @hand is some(held) {
     every lying in @floor {
       not (is_within_reach(@clerk, lying.spot) and fits(lying.thing, held.label))
+    }
+  }
+
+  // An open bag that fits its own label swallows nothing, spills all that it holds, and falls shut.
+  // It turns inside out, or back, just when the label contradicts itself. The turn says so.
+  claim if succeeds and self_swallower(old self, action) is some(bag) {
+    @hand == Bag { ..bag, contents: [], is_inside_out: bag.is_inside_out != is_contradiction(bag) }
+      and not @is_open
+      and is_undisturbed(old @floor, @floor)
+      and @floor.map(lying => lying.thing)[(old @floor).size..] == bag.contents
+      and result.last() is some(:spilled(_) | :everted(_))
+  }
+
+  // In any other turn nothing spills. The bag in hand gains its meal, if one is reported, and
+  // whatever is on the floor was already out of the bags, packed just as it is now.
+  claim if succeeds and self_swallower(old self, action) is none {
+    @is_open == (open_bag(old self, action) is not none)
+      and if result.last() is some(:swallowed(bag, meal)) {
+        @hand is some(fed)
+          and bag == Bag { ..fed, contents: bag.contents }
+          and fed.contents == bag.contents + meal
+          and every lying in @floor {
+            any was in old @floor {
+              was.spot == lying.spot and is_same_load(was.thing, lying.thing)
+            }
+          }
+      } else {
+        @hand == bag_in_hand(old self, action)
+          and every event in result { not is_bags_doing(event) }
+      }
+  }
+
+  // Every report is true, and only the last can be of a swallowing or a spill.
+  claim if succeeds {
+    every at, event in result {
+      is_true_report(event, old self, action)
+        and (at + 1 == result.size or not is_bags_doing(event))
     }
   }
 
@@ -200,7 +249,18 @@ fn Vault.act(edit self, action: Action) -> List<Event> {
   // The clerk never changes what a bag holds.
   claim every thing: Thing { @loose(thing) == (old self).loose(thing) }
   claim if succeeds {
-    every event in result { not is_bags_doing(event) }
+    every event in result {
+      not is_bags_doing(event) and is_true_report(event, old self, action)
+    }
+  }
+
+  claim if succeeds { @hand == bag_in_hand(old self, action) }
+  claim if succeeds {
+    open_bag(old self, action) == if @is_open { @hand } else { none }
+  }
+
+  claim if succeeds and @is_open {
+    @floor.size == (old @floor).size and is_undisturbed(old @floor, @floor)
   }
 
   if @is_finished() { fail Refusal.finished }
