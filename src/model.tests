@@ -121,9 +121,11 @@ fn Model.bag_at(self, place: Place) -> Size? {
   @register.find_where(record => record.place == place and record.thing is :bag(_))
 }
 
+pub fn Model.is_finished(self) -> Bool { @tile(@clerk) is :counter }
+
 // Returns false if the action is refused.
 pub fn Model.play(edit self, action: Action) -> Bool {
-  if @tile(@clerk) is :counter { return false }
+  if @is_finished() { return false }
   is_allowed = match action {
     :walk(direction) => @walk(beside(@clerk)[Int(direction)])
     else => @tile(@clerk) is :floor and @handle(action)

@@ -1,4 +1,5 @@
 // A Session runs the view with no terminal.
+import ./model { Model }
 import ./moves { action_of }
 import ./plan { Spot }
 import ./screen { Picture, caption, orders, page_text }
@@ -188,4 +189,71 @@ test "a long ledger opens at its end, and scrolls back to the first swallowing" 
   text = page_text(press(edit game, "dd esass{"e".repeat(40)}l"))
   expect text.ends_with("turn 48 You open bag A.") and not text.contains(first)
   expect page_text(press(edit game, "\x1b[A".repeat(40))).contains(first)
+}
+
+// A plainer sitting, which keeps every state that each room has been through.
+data Sitting { histories: List<List<Model>>, bests: List<Int?>, at: Int = 0, page: Char? = none }
+
+fn Sitting.new() -> Sitting {
+  Sitting { histories: rooms.map(room => [Model.of(room.start)]), bests: rooms.map(_ => none) }
+}
+
+fn Sitting.press(edit self, key: Char) {
+  if key is 'l' | '?' {
+    @page = if @page == key { none } else { key }
+  }
+
+  if @page is not none { return }
+
+  edit history = @histories[@at]
+  var latest = copy history[history.size - 1]
+  match key {
+    'l' | '?' => {}
+    'u' => history.truncate(max(history.size - 1, 1))
+    'r' => history.truncate(1)
+    'n' => @at = (@at + 1) % rooms.size
+    'p' => @at = (@at + rooms.size - 1) % rooms.size
+    '\r' => if latest.is_finished() { @at = (@at + 1) % rooms.size }
+    else => if latest.play(action_of(key)) {
+      turns = history.size
+      if latest.is_finished() and turns < (@bests[@at] else Int.max_value()) { @bests[@at] = turns }
+      history.push(latest)
+    }
+  }
+}
+
+fn Sitting.heading(self) -> Text {
+  best = if @bests[@at] is some(turns) { "best {turns} · " } else { "" }
+  "{@at + 1}. {rooms[@at].title} turn {@histories[@at].size - 1} · {best}par {rooms[@at].par} · "
+    + "{@bests.count(it => it is not none)}/12 stamped"
+}
+
+// Random keys would never finish a room, so some steps play all or part of its solution.
+type Step = stray(u8) | command(u8) | follow(u8) | solve(dawdles: Bool) | glance(at_ledger: Bool)
+type Steps = List<Step> where it.size <= 30
+
+test "any keys, in any rooms, agree with a plainer sitting" (steps: Steps, uses_capitals: Bool) {
+  var game = Game.new(0), sitting = Sitting.new()
+  for step in steps {
+    solution = solutions[sitting.at]
+    keys: Text = match step {
+      :stray(choice) => "{"wasd xe".char_list()[choice % 7]}"
+      :command(choice) => "{"unpr\r".char_list()[choice % 5]}"
+      :follow(count) => "r{solution.first_bytes(count % solution.size)}"
+      :solve(dawdles) => "r{if dawdles { there_and_back(solution) } else { "" }}{solution}"
+      :glance(at_ledger) => if at_ledger { "lduren\rl" } else { "?a xp?" }
+    }
+
+    screen = press(edit game, if uses_capitals { keys.upper_ascii() } else { keys })
+    for key in keys.chars { sitting.press(key) }
+    expect screen.lines()[0].words().list().join(" ") == sitting.heading()
+    for at, history in sitting.histories {
+      expect history[history.size - 1].agrees_with(game.visits[at].vault)
+    }
+  }
+}
+
+// Every solution starts by walking north or east.
+fn there_and_back(solution: Str) -> Str {
+  if solution.starts_with("w") { "ws" } else { "da" }
 }
