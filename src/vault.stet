@@ -199,6 +199,13 @@ pub fn Vault.play(edit self, action: Action) -> List<Event> {
     }
   }
 
+  // Nothing that the clerk does, and no search that the clerk passes, goes unreported.
+  claim if succeeds {
+    every event: Event {
+      if not is_bags_doing(event) and is_true_report(event, old self, action) { result.has(event) }
+    }
+  }
+
   // An inspector stops nobody without cause.
   claim if fails Refusal.stopped(inspector, _) {
     @hand is some(held) and inspector.objects_to(:bag(held))
