@@ -1,4 +1,5 @@
 // A Session runs the view with no terminal.
+import extra/tui { Frame }
 import ./model { Model }
 import ./moves { action_of }
 import ./plan { Spot }
@@ -7,9 +8,13 @@ import ./solutions { solutions }
 
 // Types the keys, and returns the text on the screen.
 fn press(edit game: Game, keys: Str, rows: Int = 24) -> Text {
+  render(edit game, keys, rows).text()
+}
+
+fn render(edit game: Game, keys: Str, rows: Int = 24) -> Frame {
   var session = ui.Session.new((80, rows))
   session.send_keys(keys)
-  session.render((edit provider) => with ui.View = edit provider { show(edit game) }).text()
+  session.render((edit provider) => with ui.View = edit provider { show(edit game) })
 }
 
 test "the arrows walk, and so do w, a, s and d" {
@@ -132,6 +137,20 @@ const last_room: [u8] = embed "golden/last_room.txt"
 test "a whole screen, with a bag in a bag and most of the ticket in hand" {
   var game = Game.new(11)
   expect press(edit game, solutions[11].first_bytes(32)).lines() == last_room.utf8_lossy().lines()
+}
+
+const handbook: [u8] = embed "golden/handbook.txt"
+
+test "the handbook gives the keys and the rules" {
+  var game = Game.new(0)
+  expect press(edit game, "?").lines() == handbook.utf8_lossy().lines()
+}
+
+test "a report is dim once it's no longer about the latest turn" {
+  var game = Game.new(0)
+  (keys, is_dim) = each(("dd ", false), ("dd a", true), ("dd au", false))
+  runs = render(edit game, keys).runs()[18].filter(run => run.text.contains("You lift bag A"))
+  expect runs.map(run => run.style.dim) == [is_dim]
 }
 
 // Presses the keys one at a time, and reads all of the room from the screen after each.
