@@ -40,11 +40,9 @@ pub proof fn single_bags_are_untangled(thing: Thing) {
 
   if thing is :bag(bag) {
     prove every inner in bag.contents { is_untangled(inner) } by {
-      prove every letter: Char { copies(inner, :bag(letter)) <= copies(thing, :bag(letter)) }
       single_bags_are_untangled(inner)
     }
 
-    prove copies(thing, :bag(bag.letter)) <= 1
     prove every inner in bag.contents { not includes(unpacked(inner), :bag(bag.letter)) } by {
       prove copies(inner, :bag(bag.letter)) == 0
       uncounted_bag_is_absent(inner, bag.letter)

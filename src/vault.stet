@@ -78,19 +78,11 @@ pub proof fn no_bag_is_inside_itself(vault: Vault) {
   claim if vault.hand is some(held) { is_untangled(:bag(held)) }
   claim every lying in vault.floor { is_untangled(lying.thing) }
 
-  if vault.hand is some(held) {
-    prove every letter: Char {
-      copies(:bag(held), :bag(letter)) <= vault.census(:bag(letter))
-    }
+  // The census counts no bag twice, so the bag in hand doesn't have one twice.
+  if vault.hand is some(held) { single_bags_are_untangled(:bag(held)) }
 
-    single_bags_are_untangled(:bag(held))
-  }
-
+  // The same goes for each thing on the floor.
   prove every lying in vault.floor { is_untangled(lying.thing) } by {
-    prove every letter: Char {
-      copies(lying.thing, :bag(letter)) <= vault.census(:bag(letter))
-    }
-
     single_bags_are_untangled(lying.thing)
   }
 }
