@@ -35,10 +35,11 @@ spec fn has_same_things(a: Vault, b: Vault) -> Bool {
   every entry: Entry { a.census(entry) == b.census(entry) }
 }
 
+spec fn Game.here(self) -> Visit { @visits[@room_index] }
+
 // Whether the player is still in the same room, and no other room has changed.
 spec fn Game.differs_only_here(self, earlier: Game) -> Bool {
-  @room_index == earlier.room_index
-    and @visits == earlier.visits.with_item_at(@room_index, @visits[@room_index])
+  @room_index == earlier.room_index and @visits == earlier.visits.with_item_at(@room_index, @here())
 }
 
 pub fn Game.new(room_index: Size) -> Game {
@@ -61,20 +62,20 @@ pub fn Game.play(edit self, action: Action) {
 
   // A move does to the room just what `Vault.play` does, and is recorded with that turn's reports.
   // One that's refused takes no turn.
-  claim match outcome((old self).visit().vault, action) {
+  claim match outcome((old self).here().vault, action) {
     :played(vault, events) => @refusal is none
-      and @visit().vault == vault
-      and @visit().turns
-        == (old self).visit().turns + [Turn { before: (old self).visit().vault, events }]
-    :refused(refusal) => @refusal == refusal and @visit() == (old self).visit()
+      and @here().vault == vault
+      and @here().turns
+        == (old self).here().turns + [Turn { before: (old self).here().vault, events }]
+    :refused(refusal) => @refusal == refusal and @here() == (old self).here()
   }
 
   // Only finishing a room stamps it, and the best score never gets worse.
-  claim if @refusal is none and @visit().vault.is_finished() {
-    @visit().best is some(best)
-      and best == min(@visit().turns.size, (old self).visit().best else @visit().turns.size)
+  claim if @refusal is none and @here().vault.plan.tile(@here().vault.clerk) is :counter {
+    @here().best is some(best)
+      and best == min(@here().turns.size, (old self).here().best else @here().turns.size)
   } else {
-    @visit().best == (old self).visit().best
+    @here().best == (old self).here().best
   }
 
   @refusal = none
@@ -97,11 +98,10 @@ fn Visit.play(edit self, action: Action) {
 }
 
 pub fn Game.undo(edit self) {
-  claim @differs_only_here(old self) and @visit().best == (old self).visit().best
-  claim match (old self).visit().turns.last() {
-    some(turn) =>
-      @visit().vault == turn.before and @visit().turns + [turn] == (old self).visit().turns
-    none => @visit() == (old self).visit()
+  claim @differs_only_here(old self) and @here().best == (old self).here().best
+  claim match (old self).here().turns.last() {
+    some(turn) => @here().vault == turn.before and @here().turns + [turn] == (old self).here().turns
+    none => @here() == (old self).here()
   }
 
   @refusal = none
@@ -120,8 +120,8 @@ pub fn undo_takes_back(game: Game, action: Action) -> Bool {
 }
 
 pub fn Game.restart(edit self) {
-  claim @differs_only_here(old self) and @visit().best == (old self).visit().best
-  claim @visit().vault == rooms[@room_index].start and @visit().turns.is_empty()
+  claim @differs_only_here(old self) and @here().best == (old self).here().best
+  claim @here().vault == rooms[@room_index].start and @here().turns.is_empty()
 
   @refusal = none
   @visits[@room_index] = Visit { vault: @room().start, best: @visit().best }

@@ -370,6 +370,14 @@ fn Vault.feed(edit self) -> Event? {
     old @hand == bag and fits_own_label(bag)
   }
 
+  // A meal comes from the floor within reach.
+  claim if result is some(:swallowed(bag, meal)) {
+    every thing in meal {
+      fits(thing, bag.label)
+        and any lying in old @floor { is_within_reach(@clerk, lying.spot) and lying.thing == thing }
+    }
+  }
+
   if not @is_open { return none }
   held = try @hand
   if held.would_swallow_itself() { @spill(held) } else { @swallow(held) }
