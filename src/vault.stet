@@ -355,6 +355,7 @@ fn Vault.open_or_shut(edit self) -> Event {
 // Gives the open bag its part of the turn.
 fn Vault.feed(edit self) -> Event? {
   claim if not old @is_open { result is none and identical(self, old self) }
+  claim if result is some(event) { is_bags_doing(event) } else { identical(self, old self) }
 
   // An open bag that fits its own label spills everything, and swallows nothing. It turns inside
   // out just when the label contradicts itself.
@@ -375,6 +376,13 @@ fn Vault.feed(edit self) -> Event? {
     every thing in meal {
       fits(thing, bag.label)
         and any lying in old @floor { is_within_reach(@clerk, lying.spot) and lying.thing == thing }
+    }
+  }
+
+  // An open bag leaves nothing within reach that its label describes.
+  claim if @is_open and @hand is some(held) {
+    every lying in @floor {
+      not (is_within_reach(@clerk, lying.spot) and fits(lying.thing, held.label))
     }
   }
 
