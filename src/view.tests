@@ -78,6 +78,12 @@ test "Enter moves on only from a finished room, and stamping the last ends the g
   expect screen.contains("You are the Bag Collector!")
 }
 
+test "a player who holds a key into the counter still sees the way on, and the ending" {
+  var game = Game.new(0)
+  expect press(edit game, "{solutions[0]}ss").contains("Press Enter for the next room.")
+  expect press(edit game, "\r{solutions[1..].join("\r")}aa").contains("You are the Bag Collector!")
+}
+
 test "nothing is cut off on an 80 by 24 screen while a room is solved" {
   at = each(0..rooms.size)
   var game = Game.new(at)
