@@ -170,10 +170,7 @@ fn expect_true_screens(edit game: Game, keys: Str) {
     news = game.refusal.map(words.complaint) else events.last().map(words.report)
     var expected = orders(vault)
     if news is some(text) { expected.add(" {text}") }
-    if vault.is_finished() and game.refusal is none {
-      expected.add(" Press Enter for the next room.")
-    }
-
+    if vault.is_finished() { expected.add(" Press Enter for the next room.") }
     expect caption(screen) == expected
   }
 }
@@ -253,6 +250,12 @@ fn Sitting.heading(self) -> Text {
     + "{@bests.count(it => it is not none)}/12 stamped"
 }
 
+// Once every room is stamped, the ending takes the place of the way on.
+fn Sitting.can_move_on(self) -> Bool {
+  history = @histories[@at]
+  history[history.size - 1].is_finished() and @bests.has(none)
+}
+
 // Random keys would never finish a room, so some steps play all or part of its solution.
 type Step = stray(u8) | command(u8) | follow(u8) | solve(dawdles: Bool) | glance(at_ledger: Bool)
 type Steps = List<Step> where it.size <= 30
@@ -272,6 +275,7 @@ test "any keys, in any rooms, agree with a plainer sitting" (steps: Steps, uses_
     screen = press(edit game, if uses_capitals { keys.upper_ascii() } else { keys })
     for key in keys.chars { sitting.press(key) }
     expect screen.lines()[0].words().list().join(" ") == sitting.heading()
+    expect screen.contains("Press Enter") == sitting.can_move_on()
     for at, history in sitting.histories {
       expect history[history.size - 1].agrees_with(game.visits[at].vault)
     }
