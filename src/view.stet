@@ -65,7 +65,10 @@ fn show_room(game: Game) {
   })
 
   show_orders(game)
-  ui.column(height: :fill, () => show_news(game))
+  ui.column(height: :fill, () => {
+    show_news(game)
+    if game.visit().vault.is_finished() { ui.text(farewell(game), style: board.counter_style) }
+  })
 }
 
 fn show_heading(game: Game) {
@@ -109,7 +112,6 @@ fn show_news(game: Game) {
   is_stale = at + 1 < turns.size
   latest = turns[at].events.last() else panic("the turn was chosen for having events")
   ui.text(words.report(latest), style: Style { dim: is_stale })
-  if game.visit().vault.is_finished() { ui.text(farewell(game), style: board.counter_style) }
 }
 
 fn farewell(game: Game) -> Str {
