@@ -30,3 +30,9 @@ test "a heap shows the bag that would be lifted" {
   vault = after(lay_out("@A", [bag('A', :red, :bags, heap)]), "d ea")
   expect drawn(vault).text().contains("┴C┴") and after(vault, "d ").hand?.letter == 'C'
 }
+
+test "a heap has no star when the label doesn't describe the thing that shows" {
+  heap = [bag('B', :tan, :bags), item(:blue, :hat), item(:red, :cup)]
+  text = drawn(after(lay_out("@A", [bag('A', :red, :colored(:red), heap)]), "d ea")).text()
+  expect text.contains("blue") and not text.contains("*")
+}
