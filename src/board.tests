@@ -1,5 +1,7 @@
 import ./layout { bag, item, lay_out }
 import ./moves { after }
+import ./things { Kind, Label }
+import ./vault { Lying }
 
 fn drawn(vault: Vault) -> Frame {
   var frame = Frame.new((width, height))
@@ -35,4 +37,21 @@ test "a heap has no star when the label doesn't describe the thing that shows" {
   heap = [bag('B', :tan, :bags), item(:blue, :hat), item(:red, :cup)]
   text = drawn(after(lay_out("@A", [bag('A', :red, :colored(:red), heap)]), "d ea")).text()
   expect text.contains("blue") and not text.contains("*")
+}
+
+// The clerk holds a bag with this label, and stands beside these things.
+fn beside_heap(label: Label, heap: [Thing]) -> Vault {
+  room = lay_out("@A.", [bag('A', :tan, label)])
+  floor = room.floor + heap.map(thing => Lying { spot: Spot { x: 2, y: 0 }, thing })
+  after(Vault.new(room.plan, room.clerk, floor), "d ")
+}
+
+// Each thing is an item of its kind, or a bag if it has none.
+test "nothing shows through the top of any heap" (label: Label, looks: [(Color, Kind?); 3]) {
+  heap = List.filled_by(3, at => match looks[at] {
+    (color, some(kind)) => item(color, kind)
+    (color, none) => bag(['B', 'C', 'D'][at], color, :bags)
+  })
+
+  expect drawn(beside_heap(label, heap)).runs() == drawn(beside_heap(label, heap[..1])).runs()
 }
