@@ -44,8 +44,9 @@ pub fn draw(edit frame: Frame, vault: Vault) {
     }
   }
 
-  // The last thing drawn in a heap is the one that shows, and that should be the one lifted next.
-  for lying in reverse vault.floor {
+  // A heap shows only what was put there first, which among bags is the one lifted next.
+  for at, lying in vault.floor {
+    if vault.floor[..at].any(earlier => earlier.spot == lying.spot) { continue }
     draw_thing(edit frame, lying.spot, lying.thing)
     if lying.spot != vault.clerk and is_tempting(vault, lying.thing) {
       frame.put((lying.spot.x + 1) * tile_width - 1, lying.spot.y * tile_height, "*", clerk_style)
