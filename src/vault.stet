@@ -119,6 +119,18 @@ spec fn is_undisturbed(earlier: [Lying], floor: [Lying]) -> Bool {
   }
 }
 
+// Whether a move may take this thing from the floor, or change its label.
+spec fn is_taken_up(lying: Lying, vault: Vault, action: Action) -> Bool {
+  clerk = if action is :walk(direction) { vault.clerk.toward(direction) } else { vault.clerk }
+  is_handled = action is :exchange | :swap_labels
+    and bag_underfoot(vault) is some(under)
+    and lying == Lying { spot: clerk, thing: :bag(under) }
+  is_meal = open_bag(vault, action) is some(bag)
+    and is_within_reach(clerk, lying.spot)
+    and fits(lying.thing, bag.label)
+  is_handled or is_meal
+}
+
 // Plays one turn, or fails with a Refusal. The clerk acts, and then the open bag does. No action
 // changes what any bag holds, so labels are judged against the contents at the start of the turn.
 pub fn Vault.play(edit self, action: Action) -> List<Event> {
@@ -145,6 +157,14 @@ pub fn Vault.play(edit self, action: Action) -> List<Event> {
           is_within_reach(@clerk, lying.spot) and is_same_load(lying.thing, thing)
         }
       }
+  }
+
+  // All else on the floor stays where it is and as it is, even if it's just like something that
+  // was swallowed.
+  claim if succeeds {
+    every lying: Lying {
+      is_taken_up(lying, old self, action) or @floor.count_of(lying) >= (old @floor).count_of(lying)
+    }
   }
 
   // An open bag leaves nothing within reach that its label describes.
