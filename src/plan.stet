@@ -43,6 +43,8 @@ pub fn Plan.tile(self, spot: Spot) -> Tile {
 // and beginning with `start`. Among spots that are equally near, the order is north, east, south
 // and west.
 pub fn Plan.floor_around(self, start: Spot) -> List<Spot> {
+  claim every spot in result { spot == start or @tile(spot) is :floor }
+
   var found: List<Spot> = [start], done = 0
   while done < found.size {
     for direction in Direction.all {

@@ -167,6 +167,16 @@ pub fn Vault.play(edit self, action: Action) -> List<Event> {
     }
   }
 
+  // Nothing is lost in a wall, or thrown onto a checkpoint or the counter. What a move puts on the
+  // floor lands at the clerk's feet, or else was spilled onto a tile of floor.
+  claim if succeeds {
+    every lying in @floor {
+      (old @floor).has(lying)
+        or lying.spot == @clerk
+        or (self_swallower(old self, action) is not none and @plan.tile(lying.spot) is :floor)
+    }
+  }
+
   // An open bag leaves nothing within reach that its label describes.
   claim if succeeds and @is_open and @hand is some(held) {
     every lying in @floor {
