@@ -308,7 +308,7 @@ fn the_bag_collector() -> Room {
     title: "The Bag Collector",
     note: "The last ticket bears your own name. You seem to have lost three bags and an owl, "
       + "though certainly not an axe.",
-    par: 46,
+    par: 42,
     start: lay_out(
       """
         o#...####

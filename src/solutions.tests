@@ -12,5 +12,5 @@ pub const solutions: List<Text> = [
   "dd ses wddeaasaaxwdddddddxes dssaaeaaaaa",
   "dw ddddxaaedd seasa dewddddsssaa",
   "ddd d d ae xe weesxd weesa dedddsssaaaa",
-  "w wwx exeasaawsdddexsew aewd s e xdeddddsssaaa",
+  "w wwxseaaawsdddexdea e wede exseddddsssaaa",
 ]

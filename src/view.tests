@@ -138,11 +138,13 @@ test "random play cuts nothing off the screen, and can all be undone" (
   expect game.visit().vault == rooms[at].start
 }
 
+// Another way through the last room, which takes four turns over par.
+const long_way = "w wwx exeasaawsdddexsew aewd s e xdeddddsssaaa"
 const last_room: [u8] = embed "golden/last_room.txt"
 
 test "a whole screen, with a bag in a bag and most of the ticket in hand" {
   var game = Game.new(11)
-  expect press(edit game, solutions[11].first_bytes(32)).lines() == last_room.utf8_lossy().lines()
+  expect press(edit game, long_way.first_bytes(32)).lines() == last_room.utf8_lossy().lines()
 }
 
 const handbook: [u8] = embed "golden/handbook.txt"
@@ -179,6 +181,7 @@ test "the screen shows all that's in the room, at every step of its solution" {
   at = each(0..rooms.size)
   var game = Game.new(at)
   expect_true_screens(edit game, "r{solutions[at]}d")
+  if at == 11 { expect_true_screens(edit game, "r{long_way}d") }
 }
 
 test "the screen shows all that's in the room, wherever the player strays" (

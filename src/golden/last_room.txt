@@ -1,4 +1,4 @@
-12. The Bag Collector                            turn 32 · par 46 · 0/12 stamped
+12. The Bag Collector                            turn 32 · par 42 · 0/12 stamped
 The last ticket bears your own name. You seem to have lost three bags and an
 owl, though certainly not an axe.
 ╭─────────────────────────────────────────────╮╭ Bags ─────────────────────────╮
