@@ -119,16 +119,20 @@ spec fn is_undisturbed(earlier: [Lying], floor: [Lying]) -> Bool {
   }
 }
 
+// Whether this is the bag that the clerk lifts or relabels.
+spec fn is_handled(lying: Lying, vault: Vault, action: Action) -> Bool {
+  action is :exchange | :swap_labels
+    and bag_underfoot(vault) is some(under)
+    and lying == Lying { spot: vault.clerk, thing: :bag(under) }
+}
+
 // Whether a move may take this thing from the floor, or change its label.
 spec fn is_taken_up(lying: Lying, vault: Vault, action: Action) -> Bool {
   clerk = if action is :walk(direction) { vault.clerk.toward(direction) } else { vault.clerk }
-  is_handled = action is :exchange | :swap_labels
-    and bag_underfoot(vault) is some(under)
-    and lying == Lying { spot: clerk, thing: :bag(under) }
   is_meal = open_bag(vault, action) is some(bag)
     and is_within_reach(clerk, lying.spot)
     and fits(lying.thing, bag.label)
-  is_handled or is_meal
+  is_handled(lying, vault, action) or is_meal
 }
 
 // Plays one turn, or fails with a Refusal. The clerk acts, and then the open bag does. No action
@@ -247,6 +251,16 @@ pub fn Vault.play(edit self, action: Action) -> List<Event> {
   claim @plan == old @plan
 
   var events = @act(action)
+
+  // What an open bag finds on the floor was there, packed the same, at the start of the turn.
+  prove if @is_open {
+    every lying in @floor {
+      any was in old @floor {
+        was.spot == lying.spot and is_same_load(was.thing, lying.thing)
+      }
+    }
+  }
+
   if @feed() is some(event) { events.push(event) }
   events
 }
@@ -290,6 +304,13 @@ fn Vault.act(edit self, action: Action) -> List<Event> {
 
   claim if succeeds and @is_open {
     @floor.size == (old @floor).size and is_undisturbed(old @floor, @floor)
+  }
+
+  // The clerk touches nothing on the floor but the bag underfoot.
+  claim if succeeds {
+    every lying: Lying {
+      is_handled(lying, old self, action) or @floor.count_of(lying) >= (old @floor).count_of(lying)
+    }
   }
 
   if @is_finished() { fail Refusal.finished }
@@ -414,6 +435,15 @@ fn Vault.feed(edit self) -> Event? {
     every lying in @floor {
       not (is_within_reach(@clerk, lying.spot) and fits(lying.thing, held.label))
     }
+  }
+
+  // It takes nothing else from the floor.
+  claim every lying: Lying {
+    (old @is_open
+        and old @hand is some(held)
+        and is_within_reach(@clerk, lying.spot)
+        and fits(lying.thing, held.label))
+      or @floor.count_of(lying) >= (old @floor).count_of(lying)
   }
 
   if not @is_open { return none }
