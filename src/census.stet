@@ -44,7 +44,6 @@ pub proof fn single_bags_are_untangled(thing: Thing) {
     }
 
     prove every inner in bag.contents { not includes(unpacked(inner), :bag(bag.letter)) } by {
-      prove copies(inner, :bag(bag.letter)) == 0
       uncounted_bag_is_absent(inner, bag.letter)
     }
 
