@@ -1,17 +1,7 @@
 # Notes
 
 ## Open questions about the spec
-- Does "holding" look inside inner bags? Here it does, at any depth. So a bag labeled "bags holding
-  a key" fits its own label on the turn after it swallows one.
-- When does a label contradict itself? Here, when the bag fits its own label but would stop fitting
-  it once it had swallowed itself, as an empty bag labeled "empty bags" would.
-- Does a bag have to be open to spill or turn inside out? Here it does, so a shut bag can carry a
-  contradiction anywhere. The spec could also mean that the label acts as soon as it's on the bag.
-- The spec names no goal. Here the vault is a row of rooms, and each has a ticket for property that
-  the clerk must carry to the counter.
-- Should one key be able to throw work away? Here Q, which is next to W and A, quits at once, and
-  no stamp or score is saved. R, which is next to E, restarts the room at once, and U doesn't bring
-  it back. The alternatives are to ask first, to save progress, and to let U undo a restart.
+None.
 
 ## Rules that must always hold
 1. No object, bag or label is ever duplicated or lost.
@@ -21,8 +11,17 @@
    label contradicts itself turns inside out too.
 5. An inspector stops me if something forbidden is within the search, and never otherwise.
 6. Every room can be finished, and any turn can be taken back.
+7. Whatever I press in a room, turns or restarts, enough presses of U take me back through all of it
+   in order, and nothing is duplicated or lost on the way.
+8. No single key but Ctrl-C ends a sitting in which I have something to lose.
 
 ## Other rules
+- The vault is a row of rooms, and the goal in each is to carry the ticket's property to the counter.
+- "Holding" goes to any depth. So a bag labeled "bags holding a key" fits its own label on the turn
+  after it swallows one.
+- A label contradicts itself when the bag fits it, but wouldn't once it had swallowed itself, as
+  with an empty bag labeled "empty bags".
+- Only an open bag spills or turns inside out, so a shut one can carry a contradiction anywhere.
 - Only the bag in hand can be open. It reaches the clerk's own tile and the four beside it, after
   every move, and not just after a step.
 - A bag is shut when it's lifted or put down, after it spills, and at a checkpoint or the counter.
@@ -40,5 +39,16 @@
 - The counter accepts property at any depth, and doesn't mind what else is in the bag.
 - A refused move takes no turn.
 - A finished room says how to go on, or gives the game's ending, for as long as it stays finished.
-- A room keeps its state when the player leaves it. Undo and restart keep its stamp and best score,
-  and a restart can't be undone.
+- A room keeps its state, and all that U could take back, when the player leaves it. Undo and
+  restart keep its stamp and best score.
+- R puts the room back to its start at once. The count, the ledger and a best score go only by the
+  turns since then. At turn 0, R gives up nothing, and leaves nothing more to undo.
+- At turn 0, U brings back the room's latest attempt that was given up, exactly as it stood: board,
+  bags, turn count, ledger and news, even if the news was of a refused move.
+- There's something to lose when any room has a stamp, or anything that U could take back. Then Q
+  asks first, on every page. Otherwise it quits at once.
+- The question takes the place of the line of keys, and stands out from it. In a window that's too
+  small, it takes the place of the message.
+- Y, in either case, answers the question by quitting with exit code 0. Any other key, even Q or
+  Ctrl-Z, only withdraws it. Resizing and pasting aren't keys, and leave it standing.
+- Ctrl-C and signals end the game at once, even while the question shows.
