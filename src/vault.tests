@@ -147,6 +147,12 @@ test "a spill doesn't cross a checkpoint" {
   expect vault.floor.map(lying => lying.spot.x) == [0, 1, 1]
 }
 
+test "a spill doesn't tumble over the counter" {
+  (red_hat, blue_cup) = (item(:red, :hat), item(:blue, :cup))
+  vault = after(lay_out("@A>.", [bag('A', :red, :colored(:red), [red_hat, blue_cup])]), "d e")
+  expect vault.floor == [lying_at(0, 0, red_hat), lying_at(1, 0, blue_cup)]
+}
+
 test "the counter turns away a clerk who lacks anything on the ticket" {
   ticket = [wanted(:gold, :key), wanted(:red, :hat), :bag('B')]
   var vault = after(lay_out("@A>", [bag('A', :tan, :bags, [key, hat])], ticket: ticket), "d ")
