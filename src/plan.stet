@@ -39,11 +39,17 @@ pub fn Plan.tile(self, spot: Spot) -> Tile {
   row.get(spot.x) else :wall
 }
 
-// Returns the floor that can be reached from `start` without passing a checkpoint, nearest first
-// and beginning with `start`. Among spots that are equally near, the order is north, east, south
-// and west.
+// Returns the floor that can be reached from `start` without passing a checkpoint or the counter,
+// nearest first and beginning with `start`. Among spots that are equally near, the order is north,
+// east, south and west.
 pub fn Plan.floor_around(self, start: Spot) -> List<Spot> {
   claim every spot in result { spot == start or @tile(spot) is :floor }
+
+  // Each spot is one step from an earlier one, so a path of floor leads to it from `start`.
+  claim result.first() == start
+  claim every at in 1..result.size {
+    any earlier in 0..at { is_one_step(result[earlier], result[at]) }
+  }
 
   var found: List<Spot> = [start], done = 0
   while done < found.size {
@@ -56,6 +62,10 @@ pub fn Plan.floor_around(self, start: Spot) -> List<Spot> {
   }
 
   found
+}
+
+spec fn is_one_step(from: Spot, to: Spot) -> Bool {
+  (to.x - from.x).abs() + (to.y - from.y).abs() == 1
 }
 
 pub fn Plan.inspectors(self) -> List<Inspector> {

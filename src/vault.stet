@@ -473,6 +473,9 @@ fn Vault.spill(edit self, held: Bag) -> Event {
   proved require @is_open and @hand == held
   claim every entry: Entry { @census(entry) == (old self).census(entry) }
 
+  // Nothing tumbles over a wall, a checkpoint or the counter.
+  claim every lying in @floor[(old @floor).size..] { @plan.floor_around(@clerk).has(lying.spot) }
+
   free = @free_spots()
   for at, thing in held.contents {
     // What's left when the floor is full lands in a heap at the clerk's feet.
