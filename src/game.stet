@@ -6,8 +6,19 @@ import ./vault { Action, Event, Refusal, Vault }
 // A turn that has been played, with the room as it stood before it.
 pub data Turn { before: Vault, events: List<Event> }
 
-// The player's progress in one room. `best` is the fewest turns that they've finished it in.
-pub data Visit { vault: Vault, turns: List<Turn> = [], best: Size? = none }
+// An attempt at a room, as it stood when a restart gave it up. A refusal was its latest news.
+pub data Attempt { vault: Vault, turns: List<Turn>, refusal: Refusal? }
+
+// The player's progress in one room.
+pub data Visit {
+  vault: Vault,
+  // The turns since the latest restart.
+  turns: List<Turn> = [],
+  // The earliest comes first.
+  given_up: List<Attempt> = [],
+  // The fewest turns that the room has been finished in.
+  best: Size? = none,
+}
 
 pub type Page = room | handbook | ledger
 
@@ -22,13 +33,19 @@ pub type Game {
   claim @room_index < rooms.size and @visits.size == rooms.size
 
   // Whatever keys are pressed, each room has all that it started with, and nothing else. So does
-  // each state that undo can go back to, and the earliest of those is the room's start.
+  // each state that undo can go back to, and every attempt begins at the room's start.
   claim every at, visit in @visits { at < rooms.size and visit.began_with(rooms[at].start) }
 
 spec fn Visit.began_with(self, start: Vault) -> Bool {
-  has_same_things(@vault, start)
-    and (every turn in @turns { has_same_things(turn.before, start) })
-    and start == if @turns.size == 0 { @vault } else { @turns[0].before }
+  comes_from(start, @turns, @vault) and every attempt in @given_up {
+    attempt.turns.size > 0 and comes_from(start, attempt.turns, attempt.vault)
+  }
+}
+
+spec fn comes_from(start: Vault, turns: [Turn], vault: Vault) -> Bool {
+  has_same_things(vault, start)
+    and (every turn in turns { has_same_things(turn.before, start) })
+    and start == if turns.size == 0 { vault } else { turns[0].before }
 }
 
 spec fn has_same_things(a: Vault, b: Vault) -> Bool {
@@ -36,6 +53,10 @@ spec fn has_same_things(a: Vault, b: Vault) -> Bool {
 }
 
 spec fn Game.here(self) -> Visit { @visits[@room_index] }
+
+spec fn Game.attempt(self) -> Attempt {
+  Attempt { vault: @here().vault, turns: @here().turns, refusal: @refusal }
+}
 
 // Whether the player is still in the same room, and no other room has changed.
 spec fn Game.differs_only_here(self, earlier: Game) -> Bool {
@@ -46,7 +67,9 @@ pub fn Game.new(room_index: Size) -> Game {
   require room_index < rooms.size
 
   claim result.room_index == room_index
-  claim every visit in result.visits { visit.turns.is_empty() and visit.best is none }
+  claim every visit in result.visits {
+    visit.turns.is_empty() and visit.given_up.is_empty() and visit.best is none
+  }
 
   Game { room_index, visits: rooms.map(room => Visit { vault: room.start }) }
 }
@@ -58,7 +81,7 @@ pub fn Game.visit(self) -> read Visit { @visits[@room_index] }
 pub fn Game.stamp_count(self) -> Size { @visits.count(visit => visit.best is not none) }
 
 pub fn Game.play(edit self, action: Action) {
-  claim @differs_only_here(old self)
+  claim @differs_only_here(old self) and @here().given_up == (old self).here().given_up
 
   // A move does to the room just what `Vault.play` does, and is recorded with that turn's reports.
   // One that's refused takes no turn.
@@ -97,16 +120,27 @@ fn Visit.play(edit self, action: Action) {
   if @vault.is_finished() { @best = min(@best else @turns.size, @turns.size) }
 }
 
+// Takes back the latest turn, or at turn 0, the latest restart.
 pub fn Game.undo(edit self) {
   claim @differs_only_here(old self) and @here().best == (old self).here().best
-  claim match (old self).here().turns.last() {
-    some(turn) => @here().vault == turn.before and @here().turns + [turn] == (old self).here().turns
-    none => @here() == (old self).here()
+  claim if (old self).here().turns.last() is some(turn) {
+    @here().vault == turn.before
+      and @here().turns + [turn] == (old self).here().turns
+      and @here().given_up == (old self).here().given_up
+  } else if (old self).here().given_up.last() is some(attempt) {
+    @attempt() == attempt and @here().given_up + [attempt] == (old self).here().given_up
+  } else {
+    @here() == (old self).here()
   }
 
   @refusal = none
   edit visit = @visits[@room_index]
-  if visit.turns.pop() is some(turn) { visit.vault = turn.before }
+  if visit.turns.pop() is some(turn) {
+    visit.vault = turn.before
+  } else if visit.given_up.pop() is some(attempt) {
+    Attempt { vault, turns, refusal } = take attempt
+    (visit.vault, visit.turns, @refusal) = (vault, turns, refusal)
+  }
 }
 
 // Any turn can be taken back, even the one that finishes a room. Nothing calls this.
@@ -116,15 +150,39 @@ pub fn undo_takes_back(game: Game, action: Action) -> Bool {
   var later = copy game
   later.play(action)
   if later.refusal is none { later.undo() }
-  later.visit().vault == game.visit().vault and later.visit().turns == game.visit().turns
+  later.visit() == Visit { ..game.visit(), best: later.visit().best }
 }
 
 pub fn Game.restart(edit self) {
   claim @differs_only_here(old self) and @here().best == (old self).here().best
   claim @here().vault == rooms[@room_index].start and @here().turns.is_empty()
 
-  @refusal = none
-  @visits[@room_index] = Visit { vault: @room().start, best: @visit().best }
+  // The attempt is kept for undo. At turn 0 there's none to give up.
+  claim if (old self).here().turns.is_empty() {
+    @here() == (old self).here()
+  } else {
+    @here().given_up == (old self).here().given_up + [(old self).attempt()]
+  }
+
+  refusal = @refusal.take()
+  edit visit = @visits[@room_index]
+  if visit.turns.is_empty() { return }
+
+  vault = replace(edit visit.vault, rooms[@room_index].start)
+  visit.given_up.push(Attempt { vault, turns: replace(edit visit.turns, []), refusal })
+}
+
+// One undo takes back a restart, even if its key was held. Nothing calls this.
+pub fn undo_takes_back_restart(game: Game, is_held: Bool) -> Bool {
+  require not game.visit().turns.is_empty()
+
+  claim result
+
+  var later = copy game
+  later.restart()
+  if is_held { later.restart() }
+  later.undo()
+  later == game
 }
 
 // Goes forward by `step` rooms, or back if it's negative. The first room follows the last.

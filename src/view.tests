@@ -1,5 +1,6 @@
 // A Session runs the view with no terminal.
 import extra/tui { Frame }
+import ./game { Attempt, Visit }
 import ./model { Model }
 import ./moves { action_of }
 import ./plan { Spot }
@@ -52,8 +53,85 @@ test "U takes back one turn at a time, and R takes back all of them" {
   before_the_meal = copy game.visit()
   _ = press(edit game, each("su", "sdu\x7f", "sauUs"))
   expect game.visit() == before_the_meal
-  _ = press(edit game, each("r", "u".repeat(20)))
+  given_up = Attempt { vault: game.visit().vault, turns: game.visit().turns, refusal: none }
+  (keys, kept) = each(("r", 1), ("u".repeat(20), 0), ("r" + "u".repeat(20), 0))
+  _ = press(edit game, keys)
+  expect game.visit() == Visit { vault: rooms[0].start, given_up: List.filled(kept, given_up) }
+  if kept == 0 { expect game == Game.new(0) }
+}
+
+test "U brings back the attempt that R gave up, and goes on back through its turns" {
+  var game = Game.new(0)
+  start = render(edit game, "")
+  before = render(edit game, "dd ")
+  expect before.text().contains("turn 3 ") and before.text().contains("A tan bag in hand")
+  expect render(edit game, "r").runs() == start.runs()
+  expect press(edit game, "l").contains("Nothing has happened")
+  expect render(edit game, each("lu", "l\x7f")).runs() == before.runs()
+  expect page_text(press(edit game, "l")) == "turn 3 You lift bag A, labeled “red things”."
+  screen = press(edit game, "lu")
+  expect screen.contains("turn 2 ") and screen.contains("A tan bag underfoot")
+}
+
+test "an attempt comes back with its news, even if that was old or a refusal" {
+  var game = Game.new(0)
+  (keys, news) = each(("dd a", "You lift bag A"), ("dd d", "That's a wall."))
+  before = render(edit game, keys)
+  expect before.text().contains(news)
+  expect not press(edit game, "r").contains(news)
+  expect render(edit game, each("u", "xru", "npu", "suu")).runs() == before.runs()
+}
+
+test "a held R costs one U" {
+  var game = Game.new(0)
+  screen = press(edit game, "dd rrru")
+  expect screen.contains("turn 3 ") and screen.contains("A tan bag in hand")
+}
+
+test "several restarts come back one by one, the latest first" {
+  var game = Game.new(0)
+  expect press(edit game, "dd rsru").contains("turn 1 ")
+  expect game.visit().vault.clerk == Spot { x: 0, y: 2 }
+  expect press(edit game, "u").contains("turn 0 ")
+  screen = press(edit game, "u")
+  expect screen.contains("turn 3 ") and screen.contains("A tan bag in hand")
+  expect press(edit game, "uuu").contains("turn 0 ") and game == Game.new(0)
+  _ = press(edit game, "u")
   expect game == Game.new(0)
+}
+
+test "each room keeps its own restarts, and a score counts only the turns since the latest" {
+  var game = Game.new(0)
+  expect press(edit game, "ddr{solutions[0]}").contains("turn 24 · best 24")
+  screen = press(edit game, "rnu")
+  expect screen.contains("2. Second Thoughts") and screen.contains("turn 0 ")
+  finished = press(edit game, "pu")
+  expect finished.contains("turn 24 · best 24")
+  expect finished.contains("Press Enter for the next room.")
+}
+
+test "U goes back through every screen of a room, whatever turns and restarts led there" (
+  room: u8,
+  followed: u8,
+  strays: List<u8>,
+) {
+  at = room % rooms.size
+  opening = solutions[at].char_list().first_items(followed % (rooms[at].par + 1))
+  keys = opening + strays.first_items(40).map(stray => "wasd xerr".char_list()[stray % 9])
+  var game = Game.new(at), earlier = List<(Size, Picture)>()
+  var now = (game.visit().turns.size, Picture.read(press(edit game, "")))
+  for key in keys {
+    picture = Picture.read(press(edit game, "{key}"))
+    if game.visit().turns.size != now.0 { earlier.push(now) }
+    now = (game.visit().turns.size, picture)
+  }
+
+  for (turn, picture) in reverse earlier {
+    screen = press(edit game, "u")
+    expect screen.contains("turn {turn} ") and Picture.read(screen) == picture
+  }
+
+  expect game.visit() == Visit { vault: rooms[at].start, best: game.visit().best }
 }
 
 test "a finished room is stamped, and keeps its best score" {
@@ -216,11 +294,21 @@ test "a long ledger opens at its end, and scrolls back to the first swallowing" 
   expect page_text(press(edit game, "\x1b[A".repeat(40))).contains(first)
 }
 
-// A plainer sitting, which keeps every state that each room has been through.
-data Sitting { histories: List<List<Model>>, bests: List<Int?>, at: Int = 0, page: Char? = none }
+data State { model: Model, turn: Int = 0 }
+
+// A plainer sitting, which keeps every state that each room has been through in one list. A restart
+// is just one more state.
+data Sitting { histories: List<List<State>>, bests: List<Int?>, at: Int = 0, page: Char? = none }
 
 fn Sitting.new() -> Sitting {
-  Sitting { histories: rooms.map(room => [Model.of(room.start)]), bests: rooms.map(_ => none) }
+  Sitting {
+    histories: rooms.map(room => [State { model: Model.of(room.start) }]),
+    bests: rooms.map(_ => none),
+  }
+}
+
+fn Sitting.latest(self, room: Int) -> read State {
+  @histories[room].last() else panic("a room's start is never undone")
 }
 
 fn Sitting.press(edit self, key: Char) {
@@ -230,37 +318,41 @@ fn Sitting.press(edit self, key: Char) {
 
   if @page is not none { return }
 
+  var State { model, turn } = copy @latest(@at)
   edit history = @histories[@at]
-  var latest = copy history[history.size - 1]
   match key {
     'l' | '?' => {}
     'u' => history.truncate(max(history.size - 1, 1))
-    'r' => history.truncate(1)
+    'r' => if turn > 0 { history.push(State { model: Model.of(rooms[@at].start) }) }
     'n' => @at = (@at + 1) % rooms.size
     'p' => @at = (@at + rooms.size - 1) % rooms.size
-    '\r' => if latest.is_finished() { @at = (@at + 1) % rooms.size }
-    else => if latest.play(action_of(key)) {
-      turns = history.size
-      if latest.is_finished() and turns < (@bests[@at] else Int.max_value()) { @bests[@at] = turns }
-      history.push(latest)
+    '\r' => if model.is_finished() { @at = (@at + 1) % rooms.size }
+    else => if model.play(action_of(key)) {
+      turn += 1
+      if model.is_finished() and turn < (@bests[@at] else Int.max_value()) { @bests[@at] = turn }
+      history.push(State { model, turn })
     }
   }
 }
 
 fn Sitting.heading(self) -> Text {
   best = if @bests[@at] is some(turns) { "best {turns} · " } else { "" }
-  "{@at + 1}. {rooms[@at].title} turn {@histories[@at].size - 1} · {best}par {rooms[@at].par} · "
+  "{@at + 1}. {rooms[@at].title} turn {@latest(@at).turn} · {best}par {rooms[@at].par} · "
     + "{@bests.count(it => it is not none)}/12 stamped"
 }
 
 // Once every room is stamped, the ending takes the place of the way on.
-fn Sitting.can_move_on(self) -> Bool {
-  history = @histories[@at]
-  history[history.size - 1].is_finished() and @bests.has(none)
-}
+fn Sitting.can_move_on(self) -> Bool { @latest(@at).model.is_finished() and @bests.has(none) }
 
 // Random keys would never finish a room, so some steps play all or part of its solution.
-type Step = stray(u8) | command(u8) | follow(u8) | solve(dawdles: Bool) | glance(at_ledger: Bool)
+type Step =
+  | stray(u8)
+  | command(u8)
+  | rewind(u8)
+  | follow(u8)
+  | solve(dawdles: Bool)
+  | glance(at_ledger: Bool)
+
 type Steps = List<Step> where it.size <= 30
 
 test "any keys, in any rooms, agree with a plainer sitting" (steps: Steps, uses_capitals: Bool) {
@@ -270,6 +362,7 @@ test "any keys, in any rooms, agree with a plainer sitting" (steps: Steps, uses_
     keys: Text = match step {
       :stray(choice) => "{"wasd xe".char_list()[choice % 7]}"
       :command(choice) => "{"unpr\r".char_list()[choice % 5]}"
+      :rewind(count) => "u".repeat(count % 50)
       :follow(count) => "r{solution.first_bytes(count % solution.size)}"
       :solve(dawdles) => "r{if dawdles { there_and_back(solution) } else { "" }}{solution}"
       :glance(at_ledger) => if at_ledger { "lduren\rl" } else { "?a xp?" }
@@ -279,9 +372,7 @@ test "any keys, in any rooms, agree with a plainer sitting" (steps: Steps, uses_
     for key in keys.chars { sitting.press(key) }
     expect screen.lines()[0].words().list().join(" ") == sitting.heading()
     expect screen.contains("Press Enter") == sitting.can_move_on()
-    for at, history in sitting.histories {
-      expect history[history.size - 1].agrees_with(game.visits[at].vault)
-    }
+    for at, visit in game.visits { expect sitting.latest(at).model.agrees_with(visit.vault) }
   }
 }
 

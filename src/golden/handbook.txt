@@ -3,7 +3,7 @@
 │ Space         Lift the bag underfoot, put yours down, or exchange the two.   │
 │ E             Open or shut the bag in hand.                                  │
 │ X             Swap the labels of the bag in hand and the bag underfoot.      │
-│ U and R       Undo a turn, or restart the room.                              │
+│ U and R       Undo a turn, or restart the room. U takes back a restart too.  │
 │ N and P       Go to the next or the previous room.                           │
 │ L             Read the ledger, which explains all that has happened here.    │
 │                                                                              │
