@@ -29,6 +29,8 @@ pub type Game {
   // Why the last action was refused, if it was.
   pub readonly refusal: Refusal? = none,
   pub page: Page = :room,
+  // Whether the player has pressed Q, and has yet to answer the question.
+  pub is_asking_to_quit: Bool = false,
 }
   claim @room_index < rooms.size and @visits.size == rooms.size
 
@@ -79,6 +81,16 @@ pub fn Game.room(self) -> read Room { rooms[@room_index] }
 pub fn Game.visit(self) -> read Visit { @visits[@room_index] }
 
 pub fn Game.stamp_count(self) -> Size { @visits.count(visit => visit.best is not none) }
+
+// Whether any room has a stamp, or anything that undo could take back.
+pub fn Game.has_progress(self) -> Bool {
+  // There's nothing to lose just when every room is as a new game would have it.
+  claim result == any at, visit in @visits { visit != Visit { vault: rooms[at].start } }
+
+  @visits.any(visit => {
+    visit.best is not none or not visit.turns.is_empty() or not visit.given_up.is_empty()
+  })
+}
 
 pub fn Game.play(edit self, action: Action) {
   claim @differs_only_here(old self) and @here().given_up == (old self).here().given_up

@@ -10,23 +10,32 @@ with Env = FakeEnv.new(),
   Stdout, Console = FakeStdout.new(),
   Terminal = FakeTerminal.new()
 
-test "q quits, and the terminal is put back" {
+test "q quits at once if there's nothing to lose, and the terminal is put back" {
   // If the q were lost, the program would rightly keep running.
   run_as_written()
-  Stdin.after(1s, "d")
-  Stdin.after(2s, "q")
+  Stdin.after(1s, each("", "a", "n", "r", "du") + "q")
   expect main() == 0 and Terminal.mode is :normal
   expect Stdout.out.contains("Things")
 }
 
-test "Ctrl-C isn't a success" {
+test "q and then y quits, and the terminal is put back" {
   run_as_written()
-  Stdin.after(1s, "\x03")
+  Stdin.after(1s, "d")
+  Stdin.after(2s, "q")
+  Stdin.after(3s, each("y", "Y"))
+  expect main() == 0 and Terminal.mode is :normal
+  expect Stdout.out.contains("Things") and Stdout.out.contains("progress?")
+}
+
+test "Ctrl-C ends the game at once, even at the question, and isn't a success" {
+  run_as_written()
+  Stdin.after(1s, each("", "d", "dq") + "\x03")
   expect main() == 130
 }
 
 test "the terminal is put back after SIGTERM" {
   run_as_written()  // If the signal were lost, the program would rightly keep running.
+  if each(false, true) { Stdin.after(500ms, "dq") }
   Signals.after(1s, :term)
   _ = main()
   expect Terminal.mode is :normal and Signals.exit_signal == :term

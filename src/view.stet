@@ -1,6 +1,6 @@
 // What the screen shows, and what each key does.
 import extra/term_ui as ui
-import extra/tui { Key, Run, Style }
+import extra/tui { Event, Key, Run, Style }
 import ./board
 import ./game { Game, Page }
 import ./inventory
@@ -18,16 +18,36 @@ const min_rows = 24
 const key_summary =
   "←↑↓→ walk  Space lift/drop  E open/shut  " + "X swap labels  U undo  ? help  Q quit"
 
+const question = "Quit, and lose your progress? Y quits, and any other key stays."
+const question_style = Style { color: :yellow, bold: true, reverse: true }
+
 // This runs again after every key, so change the state only inside a handler.
 pub fn show(edit game: Game) {
+  if game.is_asking_to_quit { ui.intercept_keys(event => answer(edit game, event)) }
+
   ui.with_size((columns, rows) => {
     if columns >= min_columns and rows >= min_rows { return show_page(edit game) }
+    if game.is_asking_to_quit { return ui.text(question, style: question_style) }
     ui.text(
       "The vault needs a window of {min_columns} by {min_rows}. Enlarge it, or press Q to quit."
     )
   })
 
-  if is_typed('q') { ui.quit() }
+  if is_typed('q') {
+    if game.has_progress() { game.is_asking_to_quit = true } else { ui.quit() }
+  }
+}
+
+// Returns whether the event was an answer, which nothing else may then act on.
+fn answer(edit game: Game, event: Event) -> Bool {
+  match event {
+    :key(:char('c'), :ctrl) => return false  // term_ui ends the game.
+    :key(:char('y' | 'Y'), :plain) => ui.quit()
+    :key(_, _) => game.is_asking_to_quit = false
+    else => return false
+  }
+
+  true
 }
 
 fn show_page(edit game: Game) {
@@ -38,15 +58,20 @@ fn show_page(edit game: Game) {
   }
 
   if game.page is :room {
-    ui.label(key_summary, style: Style { dim: true })
+    show_keys(game, key_summary)
     handle_room_keys(edit game)
   } else {
-    ui.label("↑↓ scroll  Esc back  Q quit", style: Style { dim: true })
+    show_keys(game, "↑↓ scroll  Esc back  Q quit")
     if ui.is_pressed(:escape) { game.page = :room }
   }
 
   if ui.is_pressed(:char('?')) { toggle(edit game, :handbook) }
   if is_typed('l') { toggle(edit game, :ledger) }
+}
+
+fn show_keys(game: Game, keys: Str) {
+  if game.is_asking_to_quit { return ui.label(question, style: question_style) }
+  ui.label(keys, style: Style { dim: true })
 }
 
 fn toggle(edit game: Game, page: Page) {

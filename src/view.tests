@@ -14,6 +14,10 @@ fn press(edit game: Game, keys: Str, rows: Int = 24) -> Text {
 
 fn render(edit game: Game, keys: Str, rows: Int = 24) -> Frame {
   var session = ui.Session.new((80, rows))
+  send(edit session, edit game, keys)
+}
+
+fn send(edit session: ui.Session, edit game: Game, keys: Str) -> Frame {
   session.send_keys(keys)
   session.render((edit provider) => with ui.View = edit provider { show(edit game) })
 }
@@ -193,11 +197,110 @@ test "a star marks what the label in hand describes, even if that's its own bag"
 
 test "a window that's too small says so, and still quits" (columns: u8, rows: u8) {
   var game = Game.new(0), session = ui.Session.new((Int(columns), Int(rows)))
-  session.send_keys("dq")
-  frame = session.render((edit provider) => with ui.View = edit provider { show(edit game) })
+  frame = send(edit session, edit game, "dq")
   fits = columns >= 80 and rows >= 24
-  expect session.has_quit() and game.visit().turns.size == if fits { 1 } else { 0 }
+  expect session.has_quit() == not fits and game.visit().turns.size == if fits { 1 } else { 0 }
   if columns >= 30 and rows >= 4 { expect frame.text().contains("needs a window") == not fits }
+  if fits { _ = send(edit session, edit game, "y") }
+  expect session.has_quit()
+}
+
+const asked = "Quit, and lose your progress? Y quits, and any other key stays."
+
+test "Q quits at once when there's nothing to lose" {
+  var game = Game.new(0), session = ui.Session.new((80, 24))
+  _ = send(edit session, edit game, each("", "a", "n", "r", "du", "druu", "?", "l"))
+  _ = send(edit session, edit game, each("q", "Q"))
+  expect session.has_quit()
+}
+
+test "Q asks first when any room has a turn, a restart or a stamp, and Y quits" {
+  var game = Game.new(0), session = ui.Session.new((80, 24))
+  stamped = solutions[0] + "u".repeat(24)
+  keys = each("d", "dn", "dr", "drn", stamped, "{stamped}p", "dl", "d?")
+  before = send(edit session, edit game, keys)
+  asking = send(edit session, edit game, each("q", "Q"))
+  expect not session.has_quit()
+
+  // The question takes the place of the dim line of keys, and stands out.
+  expect asking.runs()[..23] == before.runs()[..23] and asking.text().lines()[23] == asked
+  expect before.runs()[23][0].style.dim and asking.runs()[23][0].style.reverse
+
+  _ = send(edit session, edit game, each("y", "Y"))
+  expect session.has_quit()
+}
+
+test "the game goes on once the question is withdrawn, and Y alone does nothing" {
+  var game = Game.new(0), session = ui.Session.new((80, 24))
+  expect send(edit session, edit game, "dq").text().contains(asked)
+  for keys in ["d", "qq", "y"] {
+    screen = send(edit session, edit game, keys).text()
+    expect not screen.contains(asked) and screen.contains("turn 1 ") and not session.has_quit()
+  }
+
+  expect send(edit session, edit game, "d").text().contains("turn 2 ")
+}
+
+// Every key of one byte but Ctrl-C, and then arrows, Page Up, Home, F2, Shift-Tab and Alt-Y.
+fn all_keys() -> List<Text> {
+  List.filled_by(128, code => "{Char(u8(code))}").filter(key => key != "\x03")
+    + ["\x1b[A", "\x1b[D", "\x1b[5~", "\x1b[H", "\x1bOQ", "\x1b[Z", "\x1by", "é"]
+}
+
+// A refused move, a finished room, the handbook, a ledger that's scrolled and a small window.
+fn busy_sitting(edit game: Game) -> ui.Session {
+  (keys, size) = each(
+    ("dd d", (80, 24)),
+    (solutions[0][..], (80, 24)),
+    ("d?", (80, 24)),
+    ("dd {"e".repeat(40)}l\x1b[A\x1b[A"[..], (80, 24)),
+    ("d", (40, 10)),
+  )
+  var session = ui.Session.new((80, 24))
+  _ = send(edit session, edit game, keys)
+  session.resize(size)
+  session
+}
+
+test "any key but Y only withdraws the question, wherever it's asked" {
+  var game = Game.new(0), session = busy_sitting(edit game)
+  screen = send(edit session, edit game, "")
+  before = copy game
+  for key in all_keys().filter(key => key.lower_ascii() != "y") {
+    expect send(edit session, edit game, "q").text().contains("Quit, and lose")
+    expect send(edit session, edit game, key).runs() == screen.runs()
+    expect game == before and not session.has_quit()
+  }
+}
+
+test "no single key ends a sitting that has something to lose, even if it's held" {
+  var busy = Game.new(0)
+  shown = busy_sitting(edit busy)
+  for key in all_keys() {
+    var game = copy busy, session = copy shown
+    _ = send(edit session, edit game, key.repeat(3))
+    expect not session.has_quit()
+  }
+}
+
+test "the question takes the place of a small window's message, and outlasts resizing" {
+  var game = Game.new(0), session = ui.Session.new((80, 24))
+  _ = send(edit session, edit game, "d")
+  session.resize((40, 10))
+  expect send(edit session, edit game, "q").text().words().list().join(" ") == asked
+  session.resize((80, 24))
+  expect send(edit session, edit game, "").text().lines()[23] == asked
+  session.resize((40, 10))
+  expect send(edit session, edit game, "").text().words().list().join(" ") == asked
+  expect not session.has_quit()
+  _ = send(edit session, edit game, "y")
+  expect session.has_quit()
+}
+
+test "a paste doesn't answer the question" {
+  var game = Game.new(0), session = ui.Session.new((80, 24))
+  expect send(edit session, edit game, "dq\x1b[200~y\x1b[201~").text().contains(asked)
+  expect not session.has_quit()
 }
 
 test "random play cuts nothing off the screen, and can all be undone" (
@@ -341,6 +444,10 @@ fn Sitting.heading(self) -> Text {
     + "{@bests.count(it => it is not none)}/12 stamped"
 }
 
+fn Sitting.has_something_to_lose(self) -> Bool {
+  @histories.any(history => history.size > 1) or @bests.any(best => best is not none)
+}
+
 // Once every room is stamped, the ending takes the place of the way on.
 fn Sitting.can_move_on(self) -> Bool { @latest(@at).model.is_finished() and @bests.has(none) }
 
@@ -374,6 +481,11 @@ test "any keys, in any rooms, agree with a plainer sitting" (steps: Steps, uses_
     expect screen.contains("Press Enter") == sitting.can_move_on()
     for at, visit in game.visits { expect sitting.latest(at).model.agrees_with(visit.vault) }
   }
+
+  var session = ui.Session.new((80, 24))
+  expect send(edit session, edit game, "q").text().contains(asked)
+    == sitting.has_something_to_lose()
+  expect session.has_quit() == not sitting.has_something_to_lose()
 }
 
 // Every solution starts by walking north or east.

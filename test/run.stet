@@ -33,14 +33,20 @@ fn main() {
   terminal.add("dd ".bytes)
   wait_for(terminal, edit screen, "You lift bag A")
 
-  // Pace for a very long sitting, and then finish the room.
+  // Pace for a very long sitting, restart by mistake, take that back, and finish the room.
   terminal.add("ad".repeat(2000).bytes)
+  wait_for(terminal, edit screen, "turn 4003")
+  terminal.add("r".bytes)
+  wait_for(terminal, edit screen, "turn 0")
+  terminal.add("u".bytes)
   wait_for(terminal, edit screen, "turn 4003")
   terminal.add("sassedddwwwddssddwsss".bytes)
   wait_for(terminal, edit screen, "The ticket is stamped")
   terminal.add("\r".bytes)
   wait_for(terminal, edit screen, "Second Thoughts")
   terminal.add("q".bytes)
+  wait_for(terminal, edit screen, "Quit, and lose your progress?")
+  terminal.add("y".bytes)
 
   // Read to the end, since it can't end while the terminal's buffer is full.
   while tasks.limit_waits(10s, () => terminal.next()) is not none {}
