@@ -16,7 +16,7 @@ None.
 8. No single key but Ctrl-C ends a sitting in which I have something to lose.
 
 ## Other rules
-- The vault is a row of rooms, and the goal in each is to carry the ticket's property to the counter.
+- The goal in each room is to carry the ticket's property to the counter.
 - "Holding" goes to any depth. So a bag labeled "bags holding a key" fits its own label on the turn
   after it swallows one.
 - A label contradicts itself when the bag fits it, but wouldn't once it had swallowed itself, as
@@ -50,5 +50,6 @@ None.
 - The question takes the place of the line of keys, and stands out from it. In a window that's too
   small, it takes the place of the message.
 - Y, in either case, answers the question by quitting with exit code 0. Any other key, even Q or
-  Ctrl-Z, only withdraws it. Resizing and pasting aren't keys, and leave it standing.
+  Ctrl-Z, only withdraws it. It stays through a resize, a paste, or a key that the terminal library
+  doesn't recognize, such as the keypad's 5 without Num Lock.
 - Ctrl-C and signals end the game at once, even while the question shows.
