@@ -181,6 +181,11 @@ pub fn Vault.play(edit self, action: Action) -> List<Event> {
     }
   }
 
+  // A path of floor leads from the clerk to each thing that a turn spills.
+  claim if succeeds and self_swallower(old self, action) is not none {
+    every lying in @floor[(old @floor).size..] { @plan.floor_around(@clerk).has(lying.spot) }
+  }
+
   // An open bag leaves nothing within reach that its label describes.
   claim if succeeds and @is_open and @hand is some(held) {
     every lying in @floor {
