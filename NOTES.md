@@ -14,6 +14,11 @@ None.
 7. Whatever I press in a room, turns or restarts, enough presses of U take me back through all of it
    in order, and nothing is duplicated or lost on the way.
 8. No single key but Ctrl-C ends a sitting in which I have something to lose.
+9. Stopping and starting again changes nothing. Any moves, undos, restarts and changes of room give
+   the same rooms, stamps and best scores in many sittings as in one.
+10. Whatever a file holds, the game either refuses it, or opens rooms that play could have reached,
+    with nothing duplicated or lost.
+11. The game never writes over a file that it refused, or over progress that it didn't load or make.
 
 ## Other rules
 - The goal in each room is to carry the ticket's property to the counter.
@@ -44,12 +49,35 @@ None.
 - R puts the room back to its start at once. The count, the ledger and a best score go only by the
   turns since then. At turn 0, R gives up nothing, and leaves nothing more to undo.
 - At turn 0, U brings back the room's latest attempt that was given up, exactly as it stood: board,
-  bags, turn count, ledger and news, even if the news was of a refused move.
-- There's something to lose when any room has a stamp, or anything that U could take back. Then Q
-  asks first, on every page. Otherwise it quits at once.
+  bags, turn count, ledger and news, even if the news was of a move refused in this sitting.
+- There's something to lose when saving is off or is failing, and any room has a stamp, or anything
+  that U could take back. Then Q asks first, on every page. Otherwise it quits at once.
 - The question takes the place of the line of keys, and stands out from it. In a window that's too
   small, it takes the place of the message.
 - Y, in either case, answers the question by quitting with exit code 0. Any other key, even Q or
   Ctrl-Z, only withdraws it. It stays through a resize, a paste, or a key that the terminal library
   doesn't recognize, such as the keypad's 5 without Num Lock.
 - Ctrl-C and signals end the game at once, even while the question shows.
+- A sitting opens on the board of the room that was left, with every room as it stood, and all that
+  U could take back. Only the news of refused moves is forgotten. A missing or empty file is a new
+  game.
+- A change is a turn, an undo, a restart or a move to another room. A refused move isn't one, and
+  nor is a page, or a U or R that has nothing to do.
+- Each change is written as it's made, so Q, Ctrl-C, SIGTERM, closing the window and a kill lose
+  nothing that the screen has shown. A power cut may lose what the sitting had done.
+- With 50,000 turns kept, the game opens within two seconds, and keys answer at once.
+- From the first change that isn't saved, the heading shows NOT SAVED in place of the count of
+  stamps. Play goes on, the last good save still opens, and every key tries again, Q included. If
+  the game ends unsaved, standard error says why, and the exit code is the usual one.
+- The game makes no folders. It makes a missing file as it starts, so that the file is in use from
+  then on. A save that can be read but not written opens, and then saving fails.
+- A file is refused if it can't be read, isn't a regular file, isn't a save, is damaged or is in
+  use. The game doesn't start, standard error names the file and says why, and the exit code is 1.
+- A save that's cut short is damaged, unless all that's missing is from sittings that were killed or
+  lost power, with no proper end since. So is one with a move that the rooms refuse.
+- If the file is deleted or emptied during play, the next key writes all of it again. If other
+  progress or anything else turns up in its place, that's left alone, and saving fails.
+- M opens the register from any page, and closes it. It has a line for each room: number, title,
+  par, the best score if it's stamped, and the turn unless that's 0.
+- The register opens with the current room chosen, and marked by ">". Up and Down, or W and S, move
+  the choice and stop at the ends. Enter goes to the chosen room, and Esc or M goes back.
