@@ -20,7 +20,7 @@ pub data Visit {
   best: Size? = none,
 }
 
-pub type Page = room | handbook | ledger
+pub type Page = room | handbook | ledger | register
 
 pub type Game {
   pub readonly room_index: Size,
@@ -29,6 +29,8 @@ pub type Game {
   // Why the last action was refused, if it was.
   pub readonly refusal: Refusal? = none,
   pub page: Page = :room,
+  // The room that's marked in the register, while that's open.
+  pub chosen_room: Size = 0,
   // Whether the player has pressed Q, and has yet to answer the question.
   pub is_asking_to_quit: Bool = false,
 }

@@ -1,7 +1,8 @@
-// The pages that cover the room: the handbook and the ledger.
+// The pages that cover the room: the handbook, the ledger and the register.
 import extra/term_ui as ui
 import extra/tui { Style }
-import ./game { Turn }
+import ./game { Turn, Visit }
+import ./rooms { rooms }
 import ./words
 
 const keys = [
@@ -12,6 +13,7 @@ const keys = [
   ("U and R", "Undo a turn, or restart the room. U takes back a restart too."),
   ("N and P", "Go to the next or the previous room."),
   ("L", "Read the ledger, which explains all that has happened here."),
+  ("M", "Open the register, to see what's left and choose a room."),
 ]
 
 const regulations = [
@@ -50,6 +52,19 @@ pub fn ledger(turns: [Turn]) {
       (turn, event) = lines[at]
       entry("turn {turn + 1}", 11, words.report(turns[turn].events[event]))
     })
+  })
+}
+
+// Lists how far the player has got in each room.
+pub fn register(visits: [Visit], chosen: Size) {
+  ui.panel("Register", height: :fill, padding: (1, 0), () => {
+    for at, visit in visits {
+      mark = if at == chosen { ">" } else { " " }
+      best = if visit.best is some(turns) { "best {turns}" } else { "" }
+      turn = if visit.turns.is_empty() { "" } else { "turn {visit.turns.size}" }
+      room = "{"{at + 1}".pad_start(2)}. {rooms[at].title.pad_end(22)} par {rooms[at].par}"
+      ui.label("{mark} {room}   {best.pad_end(11)} {turn}", style: Style { reverse: at == chosen })
+    }
   })
 }
 

@@ -16,7 +16,7 @@ const min_columns = 80
 const min_rows = 24
 
 const key_summary =
-  "←↑↓→ walk  Space lift/drop  E open/shut  " + "X swap labels  U undo  ? help  Q quit"
+  "←↑↓→ walk  Space lift/drop  E open/shut  X swap  U undo  M rooms  ? help  Q quit"
 
 const question = "Quit, and lose your progress? Y quits, and any other key stays."
 const question_style = Style { color: :yellow, bold: true, reverse: true }
@@ -55,18 +55,28 @@ fn show_page(edit game: Game) {
     :room => show_room(game)
     :handbook => pages.handbook()
     :ledger => pages.ledger(game.visit().turns)
+    :register => pages.register(game.visits, game.chosen_room)
   }
 
-  if game.page is :room {
-    show_keys(game, key_summary)
-    handle_room_keys(edit game)
-  } else {
-    show_keys(game, "↑↓ scroll  Esc back  Q quit")
-    if ui.is_pressed(:escape) { game.page = :room }
+  match game.page {
+    :room => {
+      show_keys(game, key_summary)
+      handle_room_keys(edit game)
+    }
+    :handbook | :ledger => show_keys(game, "↑↓ scroll  Esc back  Q quit")
+    :register => {
+      show_keys(game, "↑↓ choose  Enter go  Esc back  Q quit")
+      handle_register_keys(edit game)
+    }
   }
 
+  if game.page is not :room and ui.is_pressed(:escape) { game.page = :room }
   if ui.is_pressed(:char('?')) { toggle(edit game, :handbook) }
   if is_typed('l') { toggle(edit game, :ledger) }
+  if is_typed('m') {
+    game.chosen_room = game.room_index
+    toggle(edit game, :register)
+  }
 }
 
 fn show_keys(game: Game, keys: Str) {
@@ -158,6 +168,18 @@ fn handle_room_keys(edit game: Game) {
   if is_typed('n') { game.change_room(1) }
   if is_typed('p') { game.change_room(-1) }
   if game.visit().vault.is_finished() and ui.is_pressed(:enter) { game.change_room(1) }
+}
+
+fn handle_register_keys(edit game: Game) {
+  if ui.is_pressed(:up) or is_typed('w') { game.chosen_room = max(game.chosen_room - 1, 0) }
+  if ui.is_pressed(:down) or is_typed('s') {
+    game.chosen_room = min(game.chosen_room + 1, rooms.size - 1)
+  }
+
+  if ui.is_pressed(:enter) {
+    game.change_room(game.chosen_room - game.room_index)
+    game.page = :room
+  }
 }
 
 // The screen names keys by their capitals, so either case works.

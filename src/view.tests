@@ -209,7 +209,7 @@ const asked = "Quit, and lose your progress? Y quits, and any other key stays."
 
 test "Q quits at once when there's nothing to lose" {
   var game = Game.new(0), session = ui.Session.new((80, 24))
-  _ = send(edit session, edit game, each("", "a", "n", "r", "du", "druu", "?", "l"))
+  _ = send(edit session, edit game, each("", "a", "n", "r", "du", "druu", "?", "l", "m"))
   _ = send(edit session, edit game, each("q", "Q"))
   expect session.has_quit()
 }
@@ -217,7 +217,7 @@ test "Q quits at once when there's nothing to lose" {
 test "Q asks first when any room has a turn, a restart or a stamp, and Y quits" {
   var game = Game.new(0), session = ui.Session.new((80, 24))
   stamped = solutions[0] + "u".repeat(24)
-  keys = each("d", "dn", "dr", "drn", stamped, "{stamped}p", "dl", "d?")
+  keys = each("d", "dn", "dr", "drn", stamped, "{stamped}p", "dl", "d?", "dm")
   before = send(edit session, edit game, keys)
   asking = send(edit session, edit game, each("q", "Q"))
   expect not session.has_quit()
@@ -247,12 +247,14 @@ fn all_keys() -> List<Text> {
     + ["\x1b[A", "\x1b[D", "\x1b[5~", "\x1b[H", "\x1bOQ", "\x1b[Z", "\x1by", "é"]
 }
 
-// A refused move, a finished room, the handbook, a ledger that's scrolled and a small window.
+// A refused move, a finished room, the handbook, the register, a scrolled ledger and a small
+// window.
 fn busy_sitting(edit game: Game) -> ui.Session {
   (keys, size) = each(
     ("dd d", (80, 24)),
     (solutions[0][..], (80, 24)),
     ("d?", (80, 24)),
+    ("dms", (80, 24)),
     ("dd {"e".repeat(40)}l\x1b[A\x1b[A"[..], (80, 24)),
     ("d", (40, 10)),
   )
@@ -395,6 +397,55 @@ test "a long ledger opens at its end, and scrolls back to the first swallowing" 
   text = page_text(press(edit game, "dd esass{"e".repeat(40)}l"))
   expect text.ends_with("turn 48 You open bag A.") and not text.contains(first)
   expect page_text(press(edit game, "\x1b[A".repeat(40))).contains(first)
+}
+
+// Returns the register's lines, without the border or the spaces that line up its columns.
+fn register_lines(screen: Str) -> List<Text> {
+  screen.lines()[1..22]
+    .map(line => line.replace("│", "").words().list().join(" "))
+    .filter(line => not line.is_empty())
+}
+
+test "the register has a line for each room, with its par, its best score and its turn" {
+  var game = Game.new(0)
+  lines = register_lines(press(edit game, "{solutions[0]}\rdm"))
+  expect lines.size == 12
+  expect lines[0] == "1. Red Things par 24 best 24 turn 24"
+  expect lines[1] == "> 2. Second Thoughts par 17 turn 1"
+  expect lines[2] == "3. Nothing to Declare par 27"
+  for at in 3..12 {
+    expect lines[at] == "{at + 1}. {rooms[at].title} par {rooms[at].par}"
+  }
+
+  screen = press(edit game, "\x1b[A\x1b[A\r")
+  expect screen.starts_with("1. Red Things") and screen.contains("turn 24 · best 24")
+  expect screen.contains("Press Enter for the next room.")
+  expect press(edit game, "m\x1b[B\x1b") == screen
+  expect register_lines(press(edit game, "rm"))[0] == "> 1. Red Things par 24 best 24"
+}
+
+test "the register's choice starts at the current room, and stops at the ends" {
+  (keys, chosen) = each(
+    ("", 4),
+    ("w", 3),
+    ("SS\x1b[A", 5),
+    ("W".repeat(9) + "s", 1),
+    ("\x1b[B".repeat(20), 11),
+    ("s".repeat(20) + "w", 10),
+    ("ssmM", 4),
+    ("sslm", 4),
+  )
+  var game = Game.new(4)
+  lines = register_lines(press(edit game, "m{keys}"))
+  expect lines.count(line => line.starts_with(">")) == 1 and lines[chosen].starts_with(">")
+  expect press(edit game, "\r").starts_with("{chosen + 1}. {rooms[chosen].title}")
+  expect game.visits == Game.new(0).visits
+}
+
+test "no turn is played behind the register, and closing it goes back to the same screen" {
+  var game = Game.new(0)
+  before = press(edit game, "dd d")
+  expect press(edit game, "{each("m", "lm", "?m")}sad exurnp{each("m", "\x1b")}") == before
 }
 
 data State { model: Model, turn: Int = 0 }

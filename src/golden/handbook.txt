@@ -6,6 +6,7 @@
 │ U and R       Undo a turn, or restart the room. U takes back a restart too.  │
 │ N and P       Go to the next or the previous room.                           │
 │ L             Read the ledger, which explains all that has happened here.    │
+│ M             Open the register, to see what's left and choose a room.       │
 │                                                                              │
 │ 1. Carry everything on the ticket to the CLAIM counter, in one bag.          │
 │ 2. After each move, an open bag swallows whatever is under you or on the     │
@@ -17,7 +18,6 @@
 │ 5. If swallowing itself would make the label false, the bag also turns       │
 │    inside out, and shows its gray lining.                                    │
 │ 6. An inspector stops you for anything forbidden that the search turns up.   │
-│                                                                              │
 │                                                                              │
 │                                                                              │
 ╰──────────────────────────────────────────────────────────────────────────────╯

@@ -21,4 +21,4 @@ Vane forbids “jade things”, and opens your bag and the bags directly inside 
 Bag A swallows bag B, because its label says “bags holding an owl”.
 
 
-←↑↓→ walk  Space lift/drop  E open/shut  X swap labels  U undo  ? help  Q quit
+←↑↓→ walk  Space lift/drop  E open/shut  X swap  U undo  M rooms  ? help  Q quit
