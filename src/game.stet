@@ -20,6 +20,11 @@ pub data Visit {
   best: Size? = none,
 }
 
+pub type RoomIndex = Size where it < rooms.size
+
+// All that the player can do to the rooms.
+pub type Command = play(Action) | undo | restart | go_to(RoomIndex)
+
 pub type Page = room | handbook | ledger | register
 
 pub type Game {
@@ -30,7 +35,7 @@ pub type Game {
   pub readonly refusal: Refusal? = none,
   pub page: Page = :room,
   // The room that's marked in the register, while that's open.
-  pub chosen_room: Size = 0,
+  pub chosen_room: RoomIndex = 0,
   // Whether the player has pressed Q, and has yet to answer the question.
   pub is_asking_to_quit: Bool = false,
 }
@@ -199,11 +204,32 @@ pub fn undo_takes_back_restart(game: Game, is_held: Bool) -> Bool {
   later == game
 }
 
-// Goes forward by `step` rooms, or back if it's negative. The first room follows the last.
-pub fn Game.change_room(edit self, step: Int) {
-  claim @visits == old @visits
-  claim (@room_index - old @room_index - step) % rooms.size == 0
+// Counts forward by `step` rooms, or back if it's negative. The first room follows the last.
+pub fn Game.room_after(self, step: Int) -> RoomIndex {
+  claim (result - @room_index - step) % rooms.size == 0
+
+  (@room_index + step).floor_mod(rooms.size)
+}
+
+fn Game.go_to(edit self, room: RoomIndex) {
+  claim @visits == old @visits and @room_index == room
 
   @refusal = none
-  @room_index = (@room_index + step).floor_mod(rooms.size)
+  @room_index = room
 }
+
+// Returns whether the command changed anything but the news of a refused move.
+pub fn Game.obey(edit self, command: Command) -> Bool {
+  before = @place()
+  match command {
+    :play(action) => @play(action)
+    :undo => @undo()
+    :restart => @restart()
+    :go_to(room) => @go_to(room)
+  }
+
+  @place() != before
+}
+
+// Every change alters the room or its turn, so this finds one without comparing whole histories.
+fn Game.place(self) -> (Size, Size) { (@room_index, @visit().turns.size) }

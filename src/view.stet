@@ -2,7 +2,7 @@
 import extra/term_ui as ui
 import extra/tui { Event, Key, Run, Style }
 import ./board
-import ./game { Game, Page }
+import ./game { Command, Game, Page }
 import ./inventory
 import ./pages
 import ./plan { Direction }
@@ -61,7 +61,7 @@ fn show_page(edit game: Game) {
   match game.page {
     :room => {
       show_keys(game, key_summary)
-      handle_room_keys(edit game)
+      if room_command(game) is some(command) { _ = game.obey(command) }
     }
     :handbook | :ledger => show_keys(game, "↑↓ scroll  Esc back  Q quit")
     :register => {
@@ -154,20 +154,25 @@ fn farewell(game: Game) -> Str {
   "Every ticket is stamped, and nothing was lost. You are the Bag Collector!"
 }
 
-fn handle_room_keys(edit game: Game) {
+// Returns what the key that was just pressed does in a room, if anything.
+fn room_command(game: Game) -> Command? {
   for direction in Direction.all {
     (arrow, letter) = walking_keys(direction)
-    if ui.is_pressed(arrow) or is_typed(letter) { game.play(:walk(direction)) }
+    if ui.is_pressed(arrow) or is_typed(letter) { return :play(:walk(direction)) }
   }
 
-  if ui.is_pressed(:char(' ')) { game.play(:exchange) }
-  if is_typed('e') { game.play(:open_or_shut) }
-  if is_typed('x') { game.play(:swap_labels) }
-  if is_typed('u') or ui.is_pressed(:backspace) { game.undo() }
-  if is_typed('r') { game.restart() }
-  if is_typed('n') { game.change_room(1) }
-  if is_typed('p') { game.change_room(-1) }
-  if game.visit().vault.is_finished() and ui.is_pressed(:enter) { game.change_room(1) }
+  if ui.is_pressed(:char(' ')) { return :play(:exchange) }
+  if is_typed('e') { return :play(:open_or_shut) }
+  if is_typed('x') { return :play(:swap_labels) }
+  if is_typed('u') or ui.is_pressed(:backspace) { return :undo }
+  if is_typed('r') { return :restart }
+  if is_typed('n') { return :go_to(game.room_after(1)) }
+  if is_typed('p') { return :go_to(game.room_after(-1)) }
+  if game.visit().vault.is_finished() and ui.is_pressed(:enter) {
+    return :go_to(game.room_after(1))
+  }
+
+  none
 }
 
 fn handle_register_keys(edit game: Game) {
@@ -177,7 +182,7 @@ fn handle_register_keys(edit game: Game) {
   }
 
   if ui.is_pressed(:enter) {
-    game.change_room(game.chosen_room - game.room_index)
+    _ = game.obey(:go_to(game.chosen_room))
     game.page = :room
   }
 }
