@@ -1,4 +1,5 @@
 // Tests write their moves as the keys that a player would press.
+import ./game { Command, Game }
 import ./vault { Action, Vault }
 
 pub fn action_of(key: Char) -> Action {
@@ -18,4 +19,14 @@ pub fn action_of(key: Char) -> Action {
 pub fn after(take vault: Vault, keys: Str) -> Vault {
   for key in keys.chars { _ = vault.play(action_of(key)) }
   vault
+}
+
+pub fn command_of(key: Char, game: Game) -> Command {
+  match key {
+    'u' => :undo
+    'r' => :restart
+    'n' => :go_to(game.room_after(1))
+    'p' => :go_to(game.room_after(-1))
+    else => :play(action_of(key))
+  }
 }

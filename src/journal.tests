@@ -1,0 +1,126 @@
+import ./game { Attempt, Visit }
+import ./moves { command_of }
+import ./solutions { solutions }
+
+fn play(edit game: Game, edit journal: Journal, keys: Str) {
+  for key in keys.chars {
+    command = command_of(key, game)
+    if game.obey(command) { journal.add(command) }
+  }
+}
+
+fn journal_of(keys: Str) -> Journal {
+  var game = Game.new(0), journal = Journal.new()
+  play(edit game, edit journal, keys)
+  journal
+}
+
+fn sealed(journal: Journal) -> List<u8> { header(journal.records.size) + journal.records }
+
+fn without_refusals(visits: [Visit]) -> List<Visit> {
+  visits.map(visit => {
+    Visit { ..visit, given_up: visit.given_up.map(it => Attempt { ..it, refusal: none }) }
+  })
+}
+
+// A save in the first version of the format, with every kind of command.
+const first_save: [u8] = embed "golden/first.save"
+const first_keys = "dd rsnds dedddxpuuaw"
+
+test "the format hasn't changed, so earlier saves still open" {
+  var game = Game.new(0), journal = Journal.new()
+  play(edit game, edit journal, first_keys)
+  expect sealed(journal) == first_save and Journal.read(first_save).replay() == game
+}
+
+test "every command is read back as itself" (command: Command) {
+  var journal = Journal.new()
+  journal.add(command)
+  expect Journal.read(sealed(journal)) == journal and command_in(journal.records) == command
+}
+
+test "an empty file is a new game, and any other needs the title" {
+  expect Journal.read([]).replay() == Game.new(0)
+  expect Journal.read(
+    each("hello", "\n", "\x00", "The Bag Collector, save 2\n").bytes
+  ) fails :not_a_save
+}
+
+test "a save is refused if any bit of it changes, whether or not it's sealed" {
+  journal = journal_of(first_keys)
+  file = header(each(0, journal.records.size)) + journal.records
+  for at in 0..file.size {
+    for bit in 0..8 {
+      var changed = copy file
+      changed[at] ^= u8(1 << bit)
+      expect Journal.read(changed) fails Flaw(_)
+    }
+  }
+}
+
+test "a sealed save is refused if it's cut short anywhere, or zeros cover its end" {
+  for size in 1..first_save.size {
+    expect Journal.read(first_save[..size]) fails Flaw(_)
+    expect Journal.read(first_save[..size] + List.filled(first_save.size - size, u8(0))) fails Flaw(
+      _
+    )
+  }
+}
+
+test "a save is refused if records are dropped, repeated or swapped, or something follows it" {
+  records = journal_of("dd ").records
+  (a, b, c) = (records[..5], records[5..10], records[10..])
+  body =
+    each(b + c, a + c, a + b + b + c, a + c + b, concat([records, "x"]), concat([records, "hello"]))
+  expect Journal.read(header(0) + body) fails :damaged
+}
+
+test "a write that was interrupted loses only what it hadn't finished" {
+  earlier = journal_of("dd")
+  records = journal_of("dd sa").records
+  zeros = List.filled(each(0, 1, 4096), u8(0))
+  for size in earlier.records.size..=records.size {
+    found = Journal.read(header(earlier.records.size) + records[..size] + zeros)
+    expect found.records == records[..size - size % record_size]
+  }
+}
+
+test "a save with the right checksums is still refused if play couldn't have written it" {
+  var journal = Journal.new()
+  journal.add(each(Command.play(:walk(:west)), :play(:exchange), :undo, :restart, :go_to(0)))
+  expect Journal.read(sealed(journal)).replay() fails :damaged
+}
+
+test "any bytes after a header are refused, or open a game" (body: List<u8>, sealed_size: u8) {
+  journal = Journal.read(header(Int(sealed_size) % 11) + body) catch _ { return }
+  expect body.starts_with(journal.records)
+  _ = journal.replay() catch _ { return }
+}
+
+type Step = press(u8) | rewind(u8) | follow(u8) | solve | stop(is_killed: Bool)
+type Steps = List<Step> where it.size <= 40
+
+test "many sittings give the same rooms, stamps and best scores as one" (steps: Steps) {
+  var unbroken = Game.new(0), game = Game.new(0), journal = Journal.new()
+  for step in steps + [:stop(false)] {
+    solution = solutions[game.room_index]
+    keys: Text = match step {
+      :press(choice) => "{"wasd xeurnp".char_list()[choice % 11]}"
+      :rewind(count) => "u".repeat(count % 50)
+      :follow(count) => "r{solution.first_bytes(count % solution.size)}"
+      :solve => "r{solution}"
+      :stop(is_killed) => {
+        journal =
+          Journal.read(if is_killed { header(0) + journal.records } else { sealed(journal) })
+        game = journal.replay()
+        expect game.refusal is none
+        ""
+      }
+    }
+
+    play(edit game, edit journal, keys)
+    for key in keys.chars { _ = unbroken.obey(command_of(key, unbroken)) }
+    expect game.room_index == unbroken.room_index
+    expect without_refusals(game.visits) == without_refusals(unbroken.visits)
+  }
+}
