@@ -71,9 +71,7 @@ pub fn Journal.read(file: [u8]) -> Journal {
   sealed_size = Size.of(stated_size) else fail Flaw.damaged
   body = file.strip_prefix(header(sealed_size)) else fail Flaw.damaged
 
-  // A power cut can leave zeros in place of the last records. No whole record ends in one.
-  written = body[..(body.find_last_where(byte => byte != 0) else -1) + 1]
-  for record in written.chunks(record_size) {
+  for record in before_lost_writes(body).chunks(record_size) {
     if record.size == record_size {
       journal.add(command_in(record))
       if not journal.records.ends_with(record) { fail Flaw.damaged }
@@ -84,6 +82,13 @@ pub fn Journal.read(file: [u8]) -> Journal {
 
   if journal.records.size < sealed_size { fail Flaw.damaged }
   journal
+}
+
+// A power cut can leave zeros in place of records, and those after the gap can't be played. No
+// record ends in a zero, so whole ones never look like that.
+fn before_lost_writes(body: [u8]) -> [u8] {
+  (kept, _) = body.cut_bytes(List.filled(record_size, u8(0)))
+  kept[..(kept.find_last_where(byte => byte != 0) else -1) + 1]
 }
 
 fn command_in(record: [u8]) -> Command {

@@ -85,6 +85,13 @@ test "a write that was interrupted loses only what it hadn't finished" {
   }
 }
 
+test "a gap of zeros ends the records that weren't sealed, and damages those that were" {
+  records = journal_of("dd sa").records
+  body = records[..10] + List.filled(5, u8(0)) + records[15..]
+  expect Journal.read(header(10) + body) == journal_of("dd")
+  expect Journal.read(header(each(15, 25)) + body) fails :damaged
+}
+
 test "a save with the right checksums is still refused if play couldn't have written it" {
   var journal = Journal.new()
   journal.add(each(Command.play(:walk(:west)), :play(:exchange), :undo, :restart, :go_to(0)))
