@@ -34,6 +34,8 @@ pub fn handbook() {
       for (key, meaning) in keys { entry(key, 14, meaning) }
       ui.label("")
       for at, regulation in regulations { entry("{at + 1}.", 3, regulation) }
+      ui.label("")
+      ui.text("The game saves by itself as you play, unless you start it with --no-save.")
     })
   })
 }

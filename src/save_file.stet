@@ -80,7 +80,7 @@ fn SaveFile.reopen(edit self, journal: Journal) {
 }
 
 // Stores the journal for good, and lets go of the file.
-pub fn SaveFile.close(take self, journal: Journal) {
+pub fn SaveFile.close(edit self, journal: Journal) {
   @store(journal)
   if journal.records.size == @loaded_size { return }
 

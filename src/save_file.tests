@@ -79,7 +79,8 @@ test "wherever the disk fills, the last good save opens, and all is stored once 
 
 test "the end of an interrupted write is cut off by the next" {
   io.save("vault.save", save_of("dd") + journal_of("dd ").records[10..13] + List.filled(20, u8(0)))
-  opened().close(journal_of("dda"))
+  var file = opened()
+  file.close(journal_of("dda"))
   expect io.read("vault.save") == save_of("dda")
 }
 
@@ -145,15 +146,16 @@ test "a save that can't be written still loads, and is stored once it can be" {
 
 test "if the last sync fails, the save goes back to what was loaded" {
   io.save("vault.save", save_of("d"))
-  file = opened()
+  var file = opened()
   Fs.failing_syncs = 1
   expect file.close(journal_of("dd")) fails io.Error { .. }
   expect io.read("vault.save") == save_of("d")
 }
 
 test "a power cut during a sitting leaves a save that opens, with all of the earlier sittings" {
-  opened().close(journal_of("dd"))
   var file = opened()
+  file.close(journal_of("dd"))
+  file = opened()
   for keys in ["dd ", "dd s", "dd sa"] { file.store(journal_of(keys)) }
   is_closed = each(false, true)
   if is_closed { file.close(journal_of("dd sa")) }

@@ -7,6 +7,7 @@ import ./inventory
 import ./pages
 import ./plan { Direction }
 import ./rooms { rooms }
+import ./saver { Saver }
 import ./words
 
 // A panel's border takes a cell on each side.
@@ -22,11 +23,11 @@ const question = "Quit, and lose your progress? Y quits, and any other key stays
 const question_style = Style { color: :yellow, bold: true, reverse: true }
 
 // This runs again after every key, so change the state only inside a handler.
-pub fn show(edit game: Game) {
+pub fn show(edit game: Game, edit saver: Saver) {
   if game.is_asking_to_quit { ui.intercept_keys(event => answer(edit game, event)) }
 
   ui.with_size((columns, rows) => {
-    if columns >= min_columns and rows >= min_rows { return show_page(edit game) }
+    if columns >= min_columns and rows >= min_rows { return show_page(edit game, edit saver) }
     if game.is_asking_to_quit { return ui.text(question, style: question_style) }
     ui.text(
       "The vault needs a window of {min_columns} by {min_rows}. Enlarge it, or press Q to quit."
@@ -34,7 +35,8 @@ pub fn show(edit game: Game) {
   })
 
   if is_typed('q') {
-    if game.has_progress() { game.is_asking_to_quit = true } else { ui.quit() }
+    has_something_to_lose = not saver.has_everything() and game.has_progress()
+    if has_something_to_lose { game.is_asking_to_quit = true } else { ui.quit() }
   }
 }
 
@@ -50,7 +52,7 @@ fn answer(edit game: Game, event: Event) -> Bool {
   true
 }
 
-fn show_page(edit game: Game) {
+fn show_page(edit game: Game, edit saver: Saver) {
   match game.page {
     :room => show_room(game)
     :handbook => pages.handbook()
@@ -61,12 +63,12 @@ fn show_page(edit game: Game) {
   match game.page {
     :room => {
       show_keys(game, key_summary)
-      if room_command(game) is some(command) { _ = game.obey(command) }
+      if room_command(game) is some(command) { saver.obey(edit game, command) }
     }
     :handbook | :ledger => show_keys(game, "↑↓ scroll  Esc back  Q quit")
     :register => {
       show_keys(game, "↑↓ choose  Enter go  Esc back  Q quit")
-      handle_register_keys(edit game)
+      handle_register_keys(edit game, edit saver)
     }
   }
 
@@ -175,14 +177,14 @@ fn room_command(game: Game) -> Command? {
   none
 }
 
-fn handle_register_keys(edit game: Game) {
+fn handle_register_keys(edit game: Game, edit saver: Saver) {
   if ui.is_pressed(:up) or is_typed('w') { game.chosen_room = max(game.chosen_room - 1, 0) }
   if ui.is_pressed(:down) or is_typed('s') {
     game.chosen_room = min(game.chosen_room + 1, rooms.size - 1)
   }
 
   if ui.is_pressed(:enter) {
-    _ = game.obey(:go_to(game.chosen_room))
+    saver.obey(edit game, :go_to(game.chosen_room))
     game.page = :room
   }
 }

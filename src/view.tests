@@ -1,4 +1,4 @@
-// A Session runs the view with no terminal.
+// A Session runs the view with no terminal. Saving is off here, and main.tests has it on.
 import extra/tui { Frame }
 import ./game { Attempt, Visit }
 import ./model { Model }
@@ -19,7 +19,8 @@ fn render(edit game: Game, keys: Str, rows: Int = 24) -> Frame {
 
 fn send(edit session: ui.Session, edit game: Game, keys: Str) -> Frame {
   session.send_keys(keys)
-  session.render((edit provider) => with ui.View = edit provider { show(edit game) })
+  var saver = Saver.off()
+  session.render((edit provider) => with ui.View = edit provider { show(edit game, edit saver) })
 }
 
 test "the arrows walk, and so do w, a, s and d" {

@@ -19,6 +19,6 @@
 │    inside out, and shows its gray lining.                                    │
 │ 6. An inspector stops you for anything forbidden that the search turns up.   │
 │                                                                              │
-│                                                                              │
+│ The game saves by itself as you play, unless you start it with --no-save.    │
 ╰──────────────────────────────────────────────────────────────────────────────╯
 ↑↓ scroll  Esc back  Q quit

@@ -1,0 +1,188 @@
+// These tests run the real main on a simulated machine, several times over, to see what's saved.
+import extra/tui
+import server/scenarios {
+  HostProcess, becomes_true, read_file, read_file_bytes, remove_file, run_command, start_command,
+  wait, write_file,
+}
+import unix
+import ./main
+import ./solutions { solutions }
+
+const home_save = "/home/clerk/.bag-collector.save"
+const asked = "Quit, and lose your progress?"
+
+fn at_home(scene: fn()) {
+  scenarios.run(main.main, autostart: false, settings: ["HOME=/home/clerk"], () => {
+    write_file("/home/clerk/.profile", "")
+    scene()
+  })
+}
+
+fn frame_of(game: HostProcess) -> tui.Frame {
+  var pane = tui.Pane.new(80, 24, 0)
+  _ = pane.push(game.terminal_output().bytes)
+  pane.frame(0)
+}
+
+// Types the keys, and returns the text on the screen once that has settled.
+fn press(game: HostProcess, keys: Str) -> Text {
+  game.type_text(keys)
+  wait(200ms)
+  frame_of(game).text()
+}
+
+fn start(arguments: Str = "") -> HostProcess {
+  game = start_command(arguments, has_terminal: true)
+  expect becomes_true(1s, () => frame_of(game).text().contains("Q quit"))
+  game
+}
+
+fn quit(game: HostProcess, keys: Str = "q") {
+  game.type_text(keys)
+  expect game.wait_for_exit(1s) == 0
+}
+
+test "Q quits at once, and the next sitting has the room, its ledger and its undo" with scenarios {
+  at_home(() => {
+    first = start()
+    before = press(first, "dd ")
+    quit(first)
+    expect read_file_bytes(home_save) is not none
+
+    game = start()
+    expect press(game, "") == before
+    expect before.contains("turn 3 ") and before.contains("A tan bag in hand")
+    expect press(game, "l").contains("You lift bag A")
+    screen = press(game, "lu")
+    expect screen.contains("turn 2 ") and screen.contains("A tan bag underfoot")
+  })
+}
+
+test "Ctrl-C loses nothing, and U goes back through an earlier sitting's restart" with scenarios {
+  at_home(() => {
+    first = start()
+    south = press(first, "dd rs")
+    first.type_text("nd\x03")
+    expect first.wait_for_exit(1s) == 130
+
+    game = start()
+    screen = press(game, "")
+    expect screen.starts_with("2. Second Thoughts") and screen.contains("turn 1 ")
+    expect press(game, "p") == south and south.contains("turn 1 ")
+    expect press(game, "u").contains("turn 0 ")
+    screen_before_restart = press(game, "u")
+    expect screen_before_restart.contains("turn 3 ")
+    expect screen_before_restart.contains("A tan bag in hand")
+  })
+}
+
+test "a signal loses nothing, not even a stamp whose turns were undone" with scenarios {
+  signal = each(unix.SignalKind.term, :hup, :kill)
+  at_home(() => {
+    first = start()
+    expect press(first, "{solutions[0]}{"u".repeat(24)}l").contains("Ledger")
+    first.signal(signal)
+    expect first.wait_for_exit(1s) is not none
+
+    screen = press(start(), "")
+    expect screen.starts_with("1. Red Things")
+    expect screen.contains("turn 0 · best 24 · par 24 · 1/12 stamped")
+  })
+}
+
+test "only the news of a refused move is forgotten" with scenarios {
+  at_home(() => {
+    first = start()
+    before = press(first, "dd ")
+    expect press(first, "d").contains("That's a wall.")
+    quit(first, "rxq")
+    expect press(start(), "u") == before
+  })
+}
+
+test "a running game's file is in use, and a killed game's isn't" with scenarios {
+  keys = each("", "d")
+  at_home(() => {
+    first = start()
+    _ = press(first, keys)
+    wait(2s)
+    second = run_command("", has_terminal: true)
+    expect second.exit_code == 1 and second.stderr.contains("{home_save}: it's in use")
+
+    first.signal(:kill)
+    expect press(start(), "").contains("turn {keys.size} ")
+  })
+}
+
+test "of several games that start together, just one gets the file" with scenarios {
+  at_home(() => {
+    games = List.filled_by(3, _ => start_command("", has_terminal: true))
+    wait(1s)
+    expect games.count(game => game.exit_code() == 1) == 2
+    for game in games {
+      if game.exit_code() is none { quit(game, "ddq") }
+    }
+
+    expect press(start(), "").contains("turn 2 ")
+  })
+}
+
+test "a file that isn't a save is refused and left alone, unless it's empty" with scenarios {
+  at_home(() => {
+    write_file("notes.txt", "hello")
+    refused = run_command("--save notes.txt")
+    expect refused.exit_code == 1 and read_file("notes.txt") == "hello"
+    expect refused.stderr == "bag-collector: can't open notes.txt: it isn't a save of this game\n"
+
+    write_file("notes.txt", "")
+    expect press(start("--save notes.txt"), "").contains("turn 0 ")
+    expect read_file(home_save) is none
+  })
+}
+
+test "a damaged save is refused and left alone, and deleting it starts afresh" with scenarios {
+  at_home(() => {
+    quit(start(), "dd q")
+    whole = read_file_bytes(home_save) else panic("it wasn't saved")
+    write_file(home_save, whole[..whole.size - 5])
+    refused = run_command("")
+    expect refused.exit_code == 1 and refused.stderr.contains("{home_save}: it's damaged")
+    expect read_file_bytes(home_save) == whole[..whole.size - 5]
+
+    remove_file(home_save)
+    expect press(start(), "").contains("turn 0 ")
+  })
+}
+
+test "--no-save reads and writes nothing, and can't be given with --save" with scenarios {
+  at_home(() => {
+    quit(start(), "ddq")
+    saved = read_file_bytes(home_save)
+    game = start("--no-save")
+    expect press(game, "").contains("turn 0 ")
+    expect press(game, "s").contains("turn 1 · par 24 · 0/12 stamped")
+    expect press(game, "q").contains(asked)
+    quit(game, "y")
+    expect read_file_bytes(home_save) == saved
+
+    expect press(start(), "").contains("turn 2 ")
+    expect run_command("--no-save --save other").exit_code == 2 and read_file("other") is none
+  })
+}
+
+test "the room that's chosen in the register is saved, but not one that's only marked"
+    with scenarios {
+  at_home(() => {
+    quit(start(), "{solutions[0]}\rdm\x1b[A\x1b[A\rm\x1b[B\x1bq")
+    screen = press(start(), "")
+    expect screen.starts_with("1. Red Things") and screen.contains("turn 24 ")
+  })
+}
+
+test "--help says that the game saves, where, and how to start afresh" with scenarios {
+  at_home(() => {
+    help = run_command("--help").stdout.words().list().join(" ")
+    expect help.contains("saves by itself, to .bag-collector.save in your home folder")
+    expect help.contains("To start afresh, quit and delete that file.")
+  })
+}
