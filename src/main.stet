@@ -60,6 +60,10 @@ fn main() -> u8 {
   }
 
   saver.save(is_ending: true)
+  if saver.failure is some(reason) {
+    Log.line("bag-collector: not saved: {unquoted_line(reason)}")
+  }
+
   match ending {
     :quit => 0
     :interrupted => 130  // as a shell reports Ctrl-C

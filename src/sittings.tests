@@ -1,8 +1,8 @@
 // These tests run the real main on a simulated machine, several times over, to see what's saved.
 import extra/tui
 import server/scenarios {
-  HostProcess, becomes_true, read_file, read_file_bytes, remove_file, run_command, start_command,
-  wait, write_file,
+  HostProcess, becomes_true, main_host, set_disk_fault, read_file, read_file_bytes, remove_file,
+  run_command, start_command, wait, write_file,
 }
 import unix
 import ./main
@@ -176,6 +176,111 @@ test "the room that's chosen in the register is saved, but not one that's only m
     quit(start(), "{solutions[0]}\rdm\x1b[A\x1b[A\rm\x1b[B\x1bq")
     screen = press(start(), "")
     expect screen.starts_with("1. Red Things") and screen.contains("turn 24 ")
+  })
+}
+
+test "a missing folder shows NOT SAVED, and Q asks, until the folder is made" with scenarios {
+  at_home(() => {
+    game = start("--save gone/vault.save")
+    expect press(game, "axur?\x1b").contains("0/12 stamped")  // None of those is a change.
+    expect press(game, "d").lines()[0].ends_with("turn 1 · par 24 · NOT SAVED")
+    expect frame_of(game).runs()[0].filter(run => run.style.reverse).map(run => run.text)
+      == ["NOT SAVED"]
+    expect press(game, "q").contains(asked)
+    expect press(game, "\x1b").contains("NOT SAVED")
+    expect not main_host().edit_disk(disk => disk.is_folder("gone"))
+
+    write_file("gone/other", "")
+    expect press(game, "d").lines()[0].ends_with("turn 2 · par 24 · 0/12 stamped")
+    quit(game)
+    expect game.stderr() == "" and press(start("--save gone/vault.save"), "").contains("turn 2 ")
+  })
+}
+
+test "any key tries again to save, even Q or one that does nothing" with scenarios {
+  key = each("z", "x", "l", "q")
+  at_home(() => {
+    game = start()
+    _ = press(game, "d")
+    set_disk_fault(:full)
+    expect press(game, "d ").contains("NOT SAVED")
+    set_disk_fault(:ok)
+    expect not press(game, key).contains("NOT SAVED")
+    if key == "q" { expect game.exit_code() == 0 } else { game.signal(:kill) }
+    expect press(start(), "").contains("turn 3 ")
+  })
+}
+
+test "a game that ends unsaved says why, exits as usual, and leaves the last good save"
+    with scenarios {
+  (keys, exit_code) = each(("qy", 0), ("\x03", 130))
+  at_home(() => {
+    game = start()
+    _ = press(game, "d")
+    set_disk_fault(:full)
+    game.type_text("d {keys}")
+    expect game.wait_for_exit(1s) == exit_code
+    expect game.stderr() == "bag-collector: not saved: {home_save}: the disk is full\n"
+
+    set_disk_fault(:ok)
+    expect press(start(), "").contains("turn 1 ")
+  })
+}
+
+test "with no home folder, play goes on unsaved" with scenarios {
+  scenarios.run(main.main, autostart: false, settings: ["HOME="], () => {
+    game = start()
+    expect not press(game, "").contains("NOT SAVED")
+    expect press(game, "d").contains("turn 1 · par 24 · NOT SAVED")
+    expect press(game, "q").contains(asked)
+    quit(game, "y")
+    expect game.stderr() == "bag-collector: not saved: there's no home folder\n"
+  })
+}
+
+test "if its file is deleted during play, Q saves it again" with scenarios {
+  at_home(() => {
+    game = start()
+    _ = press(game, "dd")
+    remove_file(home_save)
+    quit(game)
+    expect press(start(), "").contains("turn 2 ")
+  })
+}
+
+test "a game never writes over what another saved after it started" with scenarios {
+  at_home(() => {
+    first = start("--save gone/vault.save")
+    _ = press(first, "d")
+    write_file("gone/other", "")
+    second = start("--save gone/vault.save")
+    expect press(first, "d").contains("NOT SAVED")
+    quit(second, "sq")
+
+    saved = read_file_bytes("gone/vault.save")
+    expect press(first, " ").contains("NOT SAVED")
+    quit(first, "qy")
+    expect first.stderr().contains("progress that this game didn't load or make")
+    expect read_file_bytes("gone/vault.save") == saved
+  })
+}
+
+test "whatever fails in a sitting, the save still opens, at one of that sitting's turns"
+    with scenarios {
+  at_home(() => {
+    quit(start(), "dq")
+    var exit_code: Int? = none, complaint = ""
+    simulate(() => {
+      game = start_command("", has_terminal: true)
+      wait(200ms)
+      game.type_text("d \x03")
+      exit_code = game.wait_for_exit(1m)
+      complaint = game.stderr()
+    })
+
+    screen = press(start(), "")
+    expect ["turn 1 ", "turn 2 ", "turn 3 "].any(turn => screen.contains(turn))
+    if exit_code == 130 and complaint.is_empty() { expect screen.contains("turn 3 ") }
   })
 }
 

@@ -20,15 +20,21 @@ const key_summary =
   "←↑↓→ walk  Space lift/drop  E open/shut  X swap  U undo  M rooms  ? help  Q quit"
 
 const question = "Quit, and lose your progress? Y quits, and any other key stays."
-const question_style = Style { color: :yellow, bold: true, reverse: true }
+const warning_style = Style { color: :yellow, bold: true, reverse: true }
 
 // This runs again after every key, so change the state only inside a handler.
 pub fn show(edit game: Game, edit saver: Saver) {
+  // Every key tries again to save, and notices if the file has gone, before Q relies on it.
+  ui.intercept_keys(_ => {
+    saver.save()
+    false
+  })
+
   if game.is_asking_to_quit { ui.intercept_keys(event => answer(edit game, event)) }
 
   ui.with_size((columns, rows) => {
     if columns >= min_columns and rows >= min_rows { return show_page(edit game, edit saver) }
-    if game.is_asking_to_quit { return ui.text(question, style: question_style) }
+    if game.is_asking_to_quit { return ui.text(question, style: warning_style) }
     ui.text(
       "The vault needs a window of {min_columns} by {min_rows}. Enlarge it, or press Q to quit."
     )
@@ -54,7 +60,7 @@ fn answer(edit game: Game, event: Event) -> Bool {
 
 fn show_page(edit game: Game, edit saver: Saver) {
   match game.page {
-    :room => show_room(game)
+    :room => show_room(game, is_unsaved: saver.failure is not none)
     :handbook => pages.handbook()
     :ledger => pages.ledger(game.visit().turns)
     :register => pages.register(game.visits, game.chosen_room)
@@ -82,7 +88,7 @@ fn show_page(edit game: Game, edit saver: Saver) {
 }
 
 fn show_keys(game: Game, keys: Str) {
-  if game.is_asking_to_quit { return ui.label(question, style: question_style) }
+  if game.is_asking_to_quit { return ui.label(question, style: warning_style) }
   ui.label(keys, style: Style { dim: true })
 }
 
@@ -90,8 +96,8 @@ fn toggle(edit game: Game, page: Page) {
   game.page = if game.page == page { :room } else { page }
 }
 
-fn show_room(game: Game) {
-  show_heading(game)
+fn show_room(game: Game, is_unsaved: Bool) {
+  show_heading(game, is_unsaved)
   ui.column(height: :fixed(2), () => ui.text(game.room().note))
   ui.row(height: :fixed(board.height + border), () => {
     ui.panel("", width: :fixed(board.width + border), () => {
@@ -108,17 +114,18 @@ fn show_room(game: Game) {
   })
 }
 
-fn show_heading(game: Game) {
+fn show_heading(game: Game, is_unsaved: Bool) {
   visit = game.visit()
   best = if visit.best is some(turns) { "best {turns} · " } else { "" }
-  stamps = "{game.stamp_count()}/{rooms.size}"
   ui.row(() => {
     ui.label(
       "{game.room_index + 1}. {game.room().title}",
       style: Style { bold: true },
       width: :fill,
     )
-    ui.label("turn {visit.turns.size} · {best}par {game.room().par} · {stamps} stamped")
+    ui.label("turn {visit.turns.size} · {best}par {game.room().par} · ")
+    if is_unsaved { return ui.label("NOT SAVED", style: warning_style) }
+    ui.label("{game.stamp_count()}/{rooms.size} stamped")
   })
 }
 
