@@ -1,52 +1,20 @@
 // Types into the built program, PROGRAM, on a terminal of its own, and checks what it draws.
 //
 // This plays just the first room. Whole screens are tested with a ui.Session.
-import exec
-import net
-import tasks
-import extra/tui
-
-// Plays the program's output on `screen`, which is a terminal emulator, until that shows `text`.
-fn wait_for(terminal: net.Conn, edit screen: tui.Pane, text: Str) {
-  while not screen.frame(0).text().contains(text) {
-    output = tasks.limit_waits(10s, () => terminal.next()) catch _ { none }
-    _ = screen.push(output else panic("it didn't show {text}, but {screen.frame(0).text()}"))
-  }
-}
+import ./player { Player }
 
 fn main() {
   program = Env.get("PROGRAM") else panic("PROGRAM isn't set")
-  options = exec.Start {
-    input: :terminal,
-    output: :terminal,
-    rows: 24,
-    columns: 80,
-    input_permit: exec.any_input(),
-  }
-
-  :started(child) = exec.start("{program} --no-save", options) else panic("it didn't start")
-  terminal = Exec.stream(child, :input) else panic("it has no terminal")
-  var screen = tui.Pane.new(80, 24, 0)
-  wait_for(terminal, edit screen, "Red Things")
-  terminal.add("dd ".bytes)
-  wait_for(terminal, edit screen, "You lift bag A")
+  var player = Player.start("{program} --no-save")
+  player.press("", until: "Red Things")
+  player.press("dd ", until: "You lift bag A")
 
   // Pace for a very long sitting, restart by mistake, take that back, and finish the room.
-  terminal.add("ad".repeat(2000).bytes)
-  wait_for(terminal, edit screen, "turn 4003")
-  terminal.add("r".bytes)
-  wait_for(terminal, edit screen, "turn 0")
-  terminal.add("u".bytes)
-  wait_for(terminal, edit screen, "turn 4003")
-  terminal.add("sassedddwwwddssddwsss".bytes)
-  wait_for(terminal, edit screen, "The ticket is stamped")
-  terminal.add("\r".bytes)
-  wait_for(terminal, edit screen, "Second Thoughts")
-  terminal.add("q".bytes)
-  wait_for(terminal, edit screen, "Quit, and lose your progress?")
-  terminal.add("y".bytes)
-
-  // Read to the end, since it can't end while the terminal's buffer is full.
-  while tasks.limit_waits(10s, () => terminal.next()) is not none {}
-  if not exec.wait_for_end(child) is :exited(0) { panic("it didn't end cleanly") }
+  player.press("ad".repeat(2000), until: "turn 4003")
+  player.press("r", until: "turn 0")
+  player.press("u", until: "turn 4003")
+  player.press("sassedddwwwddssddwsss", until: "The ticket is stamped")
+  player.press("\r", until: "Second Thoughts")
+  player.press("q", until: "Quit, and lose your progress?")
+  player.expect_exit("y", 0)
 }
