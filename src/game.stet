@@ -220,6 +220,8 @@ fn Game.go_to(edit self, room: RoomIndex) {
 
 // Returns whether the command changed anything but the news of a refused move.
 pub fn Game.obey(edit self, command: Command) -> Bool {
+  claim result == not is_same_but_for_refusals(self, old self)
+
   before = @place()
   match command {
     :play(action) => @play(action)
@@ -233,3 +235,48 @@ pub fn Game.obey(edit self, command: Command) -> Bool {
 
 // Every change alters the room or its turn, so this finds one without comparing whole histories.
 fn Game.place(self) -> (Size, Size) { (@room_index, @visit().turns.size) }
+
+// Whether two games are in the same room, and have the same boards, turns, reports, attempts and
+// best scores in every room.
+spec fn is_same_but_for_refusals(a: Game, b: Game) -> Bool {
+  a.room_index == b.room_index
+    and every at in 0..rooms.size { is_same_visit(a.visits[at], b.visits[at]) }
+}
+
+spec fn is_same_visit(a: Visit, b: Visit) -> Bool {
+  a.vault == b.vault
+    and a.turns == b.turns
+    and a.best == b.best
+    and a.given_up.size == b.given_up.size
+    and every at, attempt in a.given_up {
+      attempt.vault == b.given_up[at].vault and attempt.turns == b.given_up[at].turns
+    }
+}
+
+// A game that has forgotten its refusals goes on just as one that hasn't, so this also covers
+// what's played after loading. Nothing calls this but the next function.
+fn obey_in_both(edit a: Game, edit b: Game, command: Command) -> (Bool, Bool) {
+  proved require is_same_but_for_refusals(a, b)
+  claim is_same_but_for_refusals(a, b) and result.0 == result.1
+  claim if not result.0 { is_same_but_for_refusals(a, old b) }
+
+  (a.obey(command), b.obey(command))
+}
+
+// Obeying just the commands that were changes, as loading does, leads to the game that was played,
+// and each of them is a change again. Nothing calls this.
+pub fn changes_lead_to_the_same_game(commands: [Command]) -> ProofOnly<Bool> {
+  claim result
+
+  var played = Game.new(0), loaded = Game.new(0)
+  for command in commands {
+    invariant is_same_but_for_refusals(played, loaded)
+
+    var next = copy loaded
+    (is_change, is_change_again) = obey_in_both(edit played, edit next, command)
+    if is_change != is_change_again { return proof_only(false) }
+    if is_change { loaded = next }
+  }
+
+  proof_only(is_same_but_for_refusals(played, loaded))
+}

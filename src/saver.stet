@@ -21,6 +21,9 @@ pub fn Saver.off() -> Saver { Saver { place: :off } }
 // Also returns the game that was saved, or fails with Trouble if the file is refused. The path is
 // none if there's no home folder.
 pub fn Saver.open(take path: Path?) -> (Saver, Game) {
+  // Opening writes nothing, and there's no Saver for a file that was refused.
+  claim never uses files except [files.read, io.open_to_write, io.File.lock]
+
   var file = SaveFile.new(path else return (Saver { place: :no_home }, Game.new(0)))
   name = file.path.display()
   journal = explaining(name, () => file.load())
