@@ -453,7 +453,13 @@ data State { model: Model, turn: Int = 0 }
 
 // A plainer sitting, which keeps every state that each room has been through in one list. A restart
 // is just one more state.
-data Sitting { histories: List<List<State>>, bests: List<Int?>, at: Int = 0, page: Char? = none }
+data Sitting {
+  histories: List<List<State>>,
+  bests: List<Int?>,
+  at: Int = 0,
+  page: Char? = none,
+  choice: Int = 0,
+}
 
 fn Sitting.new() -> Sitting {
   Sitting {
@@ -467,8 +473,16 @@ fn Sitting.latest(self, room: Int) -> read State {
 }
 
 fn Sitting.press(edit self, key: Char) {
-  if key is 'l' | '?' {
-    @page = if @page == key { none } else { key }
+  if key is 'l' | '?' | 'm' {
+    (@page, @choice) = (if @page == key { none } else { key }, @at)
+    return
+  }
+
+  if @page == 'm' {
+    if key == 'w' and @choice > 0 { @choice -= 1 }
+    if key == 's' and @choice < 11 { @choice += 1 }
+    if key == '\r' { (@at, @page) = (@choice, none) }
+    return
   }
 
   if @page is not none { return }
@@ -476,7 +490,6 @@ fn Sitting.press(edit self, key: Char) {
   var State { model, turn } = copy @latest(@at)
   edit history = @histories[@at]
   match key {
-    'l' | '?' => {}
     'u' => history.truncate(max(history.size - 1, 1))
     'r' => if turn > 0 { history.push(State { model: Model.of(rooms[@at].start) }) }
     'n' => @at = (@at + 1) % rooms.size
@@ -511,6 +524,7 @@ type Step =
   | follow(u8)
   | solve(dawdles: Bool)
   | glance(at_ledger: Bool)
+  | choose(ups: u8, downs: u8, goes: Bool)
 
 type Steps = List<Step> where it.size <= 30
 
@@ -525,6 +539,9 @@ test "any keys, in any rooms, agree with a plainer sitting" (steps: Steps, uses_
       :follow(count) => "r{solution.first_bytes(count % solution.size)}"
       :solve(dawdles) => "r{if dawdles { there_and_back(solution) } else { "" }}{solution}"
       :glance(at_ledger) => if at_ledger { "lduren\rl" } else { "?a xp?" }
+      :choose(ups, downs, goes) => {
+        "m{"w".repeat(ups % 14)}dun{"s".repeat(downs % 14)}{if goes { "\r" } else { "m" }}"
+      }
     }
 
     screen = press(edit game, if uses_capitals { keys.upper_ascii() } else { keys })
