@@ -41,6 +41,18 @@ fn run_on_screen(edit game: Game, edit saver: Saver) -> ui.Ending {
   ending
 }
 
+// Returns the exit code.
+fn play(edit game: Game, edit saver: Saver) -> u8 {
+  ending = run_on_screen(edit game, edit saver) catch e {
+    return io.report(1, "bag-collector: can't use the terminal: {e}")
+  }
+
+  match ending {
+    :quit => 0
+    :interrupted => 130  // as a shell reports Ctrl-C
+  }
+}
+
 fn open_game(options: Options) -> (Saver, Game) {
   if options.no_save { return (Saver.off(), Game.new(0)) }
   if options.save is some(file) { return Saver.open(file.path()) }
@@ -55,17 +67,11 @@ fn main() -> u8 {
     return io.report(1, "bag-collector: can't open {unquoted_line(e.message)}")
   }
 
-  ending = run_on_screen(edit game, edit saver) catch e {
-    return io.report(1, "bag-collector: can't use the terminal: {e}")
-  }
-
+  exit_code = play(edit game, edit saver)
   saver.save(is_ending: true)
   if saver.failure is some(reason) {
     Log.line("bag-collector: not saved: {unquoted_line(reason)}")
   }
 
-  match ending {
-    :quit => 0
-    :interrupted => 130  // as a shell reports Ctrl-C
-  }
+  exit_code
 }

@@ -213,12 +213,13 @@ test "any key tries again to save, even Q or one that does nothing" with scenari
 
 test "a game that ends unsaved says why, exits as usual, and leaves the last good save"
     with scenarios {
-  (keys, exit_code) = each(("qy", 0), ("\x03", 130))
+  (keys, exit_code) = each(("qy", 0), ("\x03", 130), ("", 143))
   at_home(() => {
     game = start()
     _ = press(game, "d")
     set_disk_fault(:full)
-    game.type_text("d {keys}")
+    _ = press(game, "d {keys}")
+    if keys.is_empty() { game.signal(:term) }
     expect game.wait_for_exit(1s) == exit_code
     expect game.stderr() == "bag-collector: not saved: {home_save}: the disk is full\n"
 
