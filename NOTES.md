@@ -64,17 +64,21 @@ None.
 - A change is a turn, an undo, a restart or a move to another room. A refused move isn't one, and
   nor is a page, or a U or R that has nothing to do.
 - Each change is written as it's made, so Q, Ctrl-C, SIGTERM, closing the window and a kill lose
-  nothing that the screen has shown. A power cut may lose what the sitting had done.
+  nothing that the screen has shown. A power cut may lose what was done since a sitting last ended
+  properly. If the disk fails as a sitting ends, the save goes back to what that sitting loaded.
 - With 50,000 turns kept, the game opens within two seconds, and keys answer at once.
 - From the first change that isn't saved, the heading shows NOT SAVED in place of the count of
   stamps. Play goes on, the last good save still opens, and every key tries again, Q included. If
   the game ends unsaved, standard error says why, and the exit code is the usual one.
 - The game makes no folders. It makes a missing file as it starts, so that the file is in use from
-  then on. A save that can be read but not written opens, and then saving fails.
+  then on. A save that can be read but not written opens, and then saving fails. Games that can only
+  read it may share it with each other, but not with one that can write it.
 - A file is refused if it can't be read, isn't a regular file, isn't a save, is damaged or is in
   use. The game doesn't start, standard error names the file and says why, and the exit code is 1.
-- A save that's cut short is damaged, unless all that's missing is from sittings that were killed or
-  lost power, with no proper end since. So is one with a move that the rooms refuse.
+- A save that's cut short or has a gap of zeros is damaged, unless all that's missing is from
+  sittings that were killed or lost power, with no proper end since. Then it opens at the gap.
+- A save holds every change, even those that were undone, and opens by playing them again. One with
+  a move that the rooms refuse is damaged, so changing a room or a rule can spoil old saves.
 - If the file is deleted or emptied during play, the next key writes all of it again. If other
   progress or anything else turns up in its place, that's left alone, and saving fails.
 - M opens the register from any page, and closes it. It has a line for each room: number, title,
