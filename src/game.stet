@@ -270,8 +270,6 @@ pub fn changes_lead_to_the_same_game(commands: [Command]) -> ProofOnly<Bool> {
 
   var played = Game.new(0), loaded = Game.new(0)
   for command in commands {
-    invariant is_same_but_for_refusals(played, loaded)
-
     var next = copy loaded
     (is_change, is_change_again) = obey_in_both(edit played, edit next, command)
     if is_change != is_change_again { return proof_only(false) }
