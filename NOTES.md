@@ -11,14 +11,17 @@ None.
    label contradicts itself turns inside out too.
 5. An inspector stops me if something forbidden is within the search, and never otherwise.
 6. Every room can be finished, and any turn can be taken back.
-7. Whatever I press in a room, turns or restarts, enough presses of U take me back through all of it
-   in order, and nothing is duplicated or lost on the way.
+7. Whatever I press in a room, turns, restarts or B, enough presses of U take me back through all of
+   it in order, and nothing is duplicated or lost on the way.
 8. No single key but Ctrl-C ends a sitting in which I have something to lose.
-9. Stopping and starting again changes nothing. Any moves, undos, restarts and changes of room give
-   the same rooms, stamps and best scores in many sittings as in one.
+9. Stopping and starting again changes nothing. Any moves, undos, restarts, presses of B and changes
+   of room give the same rooms, stamps and best finishes in many sittings as in one.
 10. Whatever a file holds, the game either refuses it, or opens rooms that play could have reached,
     with nothing duplicated or lost.
 11. The game never writes over a file that it refused, or over progress that it didn't load or make.
+12. B only ever brings back a finish that I really played in this room, and its turn count is the
+    room's best score.
+13. B changes no stamp, no best score and no other room.
 
 ## Other rules
 - The goal in each room is to carry the ticket's property to the counter.
@@ -45,11 +48,21 @@ None.
 - A refused move takes no turn.
 - A finished room says how to go on, or gives the game's ending, for as long as it stays finished.
 - A room keeps its state, and all that U could take back, when the player leaves it. Undo and
-  restart keep its stamp and best score.
+  restart keep its stamp, best score and best finish.
 - R puts the room back to its start at once. The count, the ledger and a best score go only by the
   turns since then. At turn 0, R gives up nothing, and leaves nothing more to undo.
 - At turn 0, U brings back the room's latest attempt that was given up, exactly as it stood: board,
   bags, turn count, ledger and news, even if the news was of a move refused in this sitting.
+- A room's best finish is its shortest, and of two with the same score, the earlier. It's kept even
+  if its turns are undone, and saves from before there was a B have it too.
+- B puts the best finish in place of the attempt, exactly as it stood when it reached the counter:
+  board, bags, turn count, ledger and news. U steps back through it, and play can go on from any of
+  its turns.
+- B gives up the attempt just as R does, by rule 7. So once U has gone back through the finish to
+  turn 0, one more U brings back the attempt that B replaced.
+- B does nothing, and even leaves the news of a refused move, in a room that has no stamp or stands
+  at its best finish. A different finish with the same score isn't the best, so B replaces it. B
+  does nothing in the ledger, the handbook or the register.
 - There's something to lose when saving is off or is failing, and any room has a stamp, or anything
   that U could take back. Then Q asks first, on every page. Otherwise it quits at once.
 - The question takes the place of the line of keys, and stands out from it. In a window that's too
@@ -61,8 +74,8 @@ None.
 - A sitting opens on the board of the room that was left, with every room as it stood, and all that
   U could take back. Only the news of refused moves is forgotten. A missing or empty file is a new
   game.
-- A change is a turn, an undo, a restart or a move to another room. A refused move isn't one, and
-  nor is a page, or a U or R that has nothing to do.
+- A change is a turn, an undo, a restart, bringing back the best finish or a move to another room. A
+  refused move isn't one, and nor is a page, or a U, R or B that has nothing to do.
 - Each change is written as it's made, so Q, Ctrl-C, SIGTERM, closing the window and a kill lose
   nothing that the screen has shown. A power cut may lose what was done since a sitting last ended
   properly. If the disk fails as a sitting ends, the save goes back to what that sitting loaded.
