@@ -9,6 +9,9 @@ pub data Turn { before: Vault, events: List<Event> }
 // An attempt at a room, as it stood when a restart gave it up. A refusal was its latest news.
 pub data Attempt { vault: Vault, turns: List<Turn>, refusal: Refusal? }
 
+// An attempt at a room, as it stood when it reached the counter.
+pub data Finish { vault: Vault, turns: List<Turn> }
+
 // The player's progress in one room.
 pub data Visit {
   vault: Vault,
@@ -16,9 +19,11 @@ pub data Visit {
   turns: List<Turn> = [],
   // The earliest comes first.
   given_up: List<Attempt> = [],
-  // The fewest turns that the room has been finished in.
-  best: Size? = none,
+  // The shortest finish so far, and the earliest of those that tie.
+  best: Finish? = none,
 }
+
+pub fn Visit.best_score(self) -> Size? { @best.map(finish => finish.turns.size) }
 
 pub type RoomIndex = Size where it < rooms.size
 
@@ -45,11 +50,22 @@ pub type Game {
   // each state that undo can go back to, and every attempt begins at the room's start.
   claim every at, visit in @visits { at < rooms.size and visit.began_with(rooms[at].start) }
 
+  // The same goes for a best finish, which ends at the counter.
+  claim every at, visit in @visits {
+    at < rooms.size and if visit.best is some(best) { best.leads_from(rooms[at].start) }
+  }
+
 spec fn Visit.began_with(self, start: Vault) -> Bool {
   comes_from(start, @turns, @vault) and every attempt in @given_up {
     attempt.turns.size > 0 and comes_from(start, attempt.turns, attempt.vault)
   }
 }
+
+spec fn Finish.leads_from(self, start: Vault) -> Bool {
+  @turns.size > 0 and comes_from(start, @turns, @vault) and is_at_counter(@vault)
+}
+
+spec fn is_at_counter(vault: Vault) -> Bool { vault.plan.tile(vault.clerk) is :counter }
 
 spec fn comes_from(start: Vault, turns: [Turn], vault: Vault) -> Bool {
   has_same_things(vault, start)
@@ -65,6 +81,10 @@ spec fn Game.here(self) -> Visit { @visits[@room_index] }
 
 spec fn Game.attempt(self) -> Attempt {
   Attempt { vault: @here().vault, turns: @here().turns, refusal: @refusal }
+}
+
+spec fn Game.stands_at_best(self) -> Bool {
+  @here().best is some(best) and best.vault == @here().vault and best.turns == @here().turns
 }
 
 // Whether the player is still in the same room, and no other room has changed.
@@ -112,10 +132,12 @@ pub fn Game.play(edit self, action: Action) {
     :refused(refusal) => @refusal == refusal and @here() == (old self).here()
   }
 
-  // Only finishing a room stamps it, and the best score never gets worse.
-  claim if @refusal is none and @here().vault.plan.tile(@here().vault.clerk) is :counter {
-    @here().best is some(best)
-      and best == min(@here().turns.size, (old self).here().best else @here().turns.size)
+  // Only finishing a room stamps it. The finish that was just played becomes the best if it's the
+  // first or is shorter, so the best score never gets worse.
+  claim if @refusal is none
+      and is_at_counter(@here().vault)
+      and not ((old self).here().best is some(best) and best.turns.size <= @here().turns.size) {
+    @stands_at_best()
   } else {
     @here().best == (old self).here().best
   }
@@ -136,7 +158,9 @@ fn Visit.play(edit self, action: Action) {
   before = @vault
   events = @vault.play(action)
   @turns.push(Turn { before, events })
-  if @vault.is_finished() { @best = min(@best else @turns.size, @turns.size) }
+  if not @vault.is_finished() { return }
+  if @best_score() is some(score) and score <= @turns.size { return }
+  @best = Finish { vault: @vault, turns: @turns }
 }
 
 // Takes back the latest turn, or at turn 0, the latest restart.
@@ -237,7 +261,7 @@ pub fn Game.obey(edit self, command: Command) -> Bool {
 fn Game.place(self) -> (Size, Size) { (@room_index, @visit().turns.size) }
 
 // Whether two games are in the same room, and have the same boards, turns, reports, attempts and
-// best scores in every room.
+// best finishes in every room.
 spec fn is_same_but_for_refusals(a: Game, b: Game) -> Bool {
   a.room_index == b.room_index
     and every at in 0..rooms.size { is_same_visit(a.visits[at], b.visits[at]) }

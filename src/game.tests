@@ -1,4 +1,11 @@
-import ./moves { action_of }
+import ./moves { action_of, command_of }
+import ./solutions { solutions }
+
+fn game_after(keys: Str) -> Game {
+  var game = Game.new(0)
+  for key in keys.chars { _ = game.obey(command_of(key, game)) }
+  game
+}
 
 test "a command counts as a change only if it takes a turn, takes one back, or leaves the room" {
   var game = Game.new(0)
@@ -9,4 +16,13 @@ test "a command counts as a change only if it takes a turn, takes one back, or l
   for change in [Command.play(action_of('d')), :restart, :undo, :undo, :go_to(11)] {
     expect game.obey(change)
   }
+}
+
+test "a room keeps its shortest finish, and the earlier of two that tie, whatever is undone" {
+  (first, second, best) = each(("da", "", ""), ("", "da", ""), ("da", "sw", "da"))
+  played = game_after("{best}{solutions[0]}").visit()
+  afterward = each("", "r", "u".repeat(60))
+  game = game_after("{first}{solutions[0]}r{second}{solutions[0]}{afterward}")
+  expect game.visit().best == Finish { vault: played.vault, turns: played.turns }
+  expect game.visit().best_score() == 24 + best.size
 }

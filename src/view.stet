@@ -116,7 +116,7 @@ fn show_room(game: Game, is_unsaved: Bool) {
 
 fn show_heading(game: Game, is_unsaved: Bool) {
   visit = game.visit()
-  best = if visit.best is some(turns) { "best {turns} · " } else { "" }
+  best = if visit.best_score() is some(turns) { "best {turns} · " } else { "" }
   ui.row(() => {
     ui.label(
       "{game.room_index + 1}. {game.room().title}",
