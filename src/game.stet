@@ -6,7 +6,8 @@ import ./vault { Action, Event, Refusal, Vault }
 // A turn that has been played, with the room as it stood before it.
 pub data Turn { before: Vault, events: List<Event> }
 
-// An attempt at a room, as it stood when a restart gave it up. A refusal was its latest news.
+// An attempt at a room, as it stood when a restart or the best finish took its place. A refusal was
+// its latest news.
 pub data Attempt { vault: Vault, turns: List<Turn>, refusal: Refusal? }
 
 // An attempt at a room, as it stood when it reached the counter.
@@ -28,7 +29,7 @@ pub fn Visit.best_score(self) -> Size? { @best.map(finish => finish.turns.size) 
 pub type RoomIndex = Size where it < rooms.size
 
 // All that the player can do to the rooms.
-pub type Command = play(Action) | undo | restart | go_to(RoomIndex)
+pub type Command = play(Action) | undo | restart | bring_back_best | go_to(RoomIndex)
 
 pub type Page = room | handbook | ledger | register
 
@@ -228,6 +229,28 @@ pub fn undo_takes_back_restart(game: Game, is_held: Bool) -> Bool {
   later == game
 }
 
+// Puts the best finish in place of the attempt, which is given up just as by a restart.
+pub fn Game.bring_back_best(edit self) {
+  claim @differs_only_here(old self) and @here().best == (old self).here().best
+  claim if (old self).here().best is none or (old self).stands_at_best() {
+    self == old self
+  } else {
+    @stands_at_best()
+      and @refusal is none
+      and @here().given_up
+        == (old self).here().given_up
+          + if (old self).here().turns.is_empty() { [] } else { [(old self).attempt()] }
+  }
+
+  best = @visit().best else return
+  if @visit().vault == best.vault and @visit().turns == best.turns { return }
+
+  Finish { vault, turns } = copy best
+  @restart()
+  edit visit = @visits[@room_index]
+  (visit.vault, visit.turns) = (vault, turns)
+}
+
 // Counts forward by `step` rooms, or back if it's negative. The first room follows the last.
 pub fn Game.room_after(self, step: Int) -> RoomIndex {
   claim (result - @room_index - step) % rooms.size == 0
@@ -251,14 +274,18 @@ pub fn Game.obey(edit self, command: Command) -> Bool {
     :play(action) => @play(action)
     :undo => @undo()
     :restart => @restart()
+    :bring_back_best => @bring_back_best()
     :go_to(room) => @go_to(room)
   }
 
   @place() != before
 }
 
-// Every change alters the room or its turn, so this finds one without comparing whole histories.
-fn Game.place(self) -> (Size, Size) { (@room_index, @visit().turns.size) }
+// Every change alters the room, its turn or how many attempts it has given up, so this finds one
+// without comparing whole histories.
+fn Game.place(self) -> (Size, Size, Size) {
+  (@room_index, @visit().turns.size, @visit().given_up.size)
+}
 
 // Whether two games are in the same room, and have the same boards, turns, reports, attempts and
 // best finishes in every room.

@@ -26,3 +26,20 @@ test "a room keeps its shortest finish, and the earlier of two that tie, whateve
   expect game.visit().best == Finish { vault: played.vault, turns: played.turns }
   expect game.visit().best_score() == 24 + best.size
 }
+
+test "bringing back the best finish is a change, unless there's none or the room stands at it" {
+  solution = solutions[0][..]
+  (keys, is_change) = each(
+    ("dd"[..], false),
+    ("{solution}n"[..], false),
+    ("{solution}s"[..], false),
+    ("{solution}r{solution}"[..], false),
+    ("{solution}u"[..], true),
+    ("{solution}r"[..], true),
+    ("da{solution}rsw{solution}"[..], true),
+  )
+  before = game_after(keys)
+  var game = copy before
+  expect game.obey(:bring_back_best) == is_change and (game != before) == is_change
+  if is_change { expect game.visit().best_score() == game.visit().turns.size }
+}

@@ -35,6 +35,7 @@ fn all_commands() -> List<Command> {
     :restart,
   ]
   for room in 0..rooms.size { all.push(:go_to(room)) }
+  all.push(:bring_back_best)
   all
 }
 

@@ -33,6 +33,18 @@ test "the format hasn't changed, so earlier saves still open" {
   expect sealed(journal) == first_save and Journal.read(first_save).replay() == game
 }
 
+// A save from before there was a B. It has two finishes that tie, and the first was all undone.
+const save_before_b: [u8] = embed "golden/before_b.save"
+
+test "a save from before there was a B has its best finish, and B adds just one record to it" {
+  var journal = Journal.read(save_before_b), game = journal.replay()
+  expect game.room_index == 11
+  play(edit game, edit journal, "nb")
+  expect game.visit().turns == journal_of("da{solutions[0]}").replay().visit().turns
+  expect sealed(journal).size == save_before_b.size + 2 * record_size
+  expect journal.records.last() == 'V' and Journal.read(sealed(journal)).replay() == game
+}
+
 test "every command is read back as itself" (command: Command) {
   var journal = Journal.new()
   journal.add(command)
@@ -94,7 +106,9 @@ test "a gap of zeros ends the records that weren't sealed, and damages those tha
 
 test "a save with the right checksums is still refused if play couldn't have written it" {
   var journal = Journal.new()
-  journal.add(each(Command.play(:walk(:west)), :play(:exchange), :undo, :restart, :go_to(0)))
+  journal.add(
+    each(Command.play(:walk(:west)), :play(:exchange), :undo, :restart, :bring_back_best, :go_to(0))
+  )
   expect Journal.read(sealed(journal)).replay() fails :damaged
 }
 
@@ -104,18 +118,28 @@ test "any bytes after a header are refused, or open a game" (body: List<u8>, sea
   _ = journal.replay() catch _ { return }
 }
 
-type Step = press(u8) | rewind(u8) | follow(u8) | solve | stop(is_killed: Bool)
+type Step =
+  | press(u8)
+  | rewind(u8)
+  | follow(u8)
+  | solve
+  | tie(u8)
+  | bring_back
+  | stop(is_killed: Bool)
+
 type Steps = List<Step> where it.size <= 40
 
-test "many sittings give the same rooms, stamps and best scores as one" (steps: Steps) {
+test "many sittings give the same rooms, stamps and best finishes as one" (steps: Steps) {
   var unbroken = Game.new(0), game = Game.new(0), journal = Journal.new()
   for step in steps + [:stop(false)] {
     solution = solutions[game.room_index]
     keys: Text = match step {
-      :press(choice) => "{"wasd xeurnp".char_list()[choice % 11]}"
+      :press(choice) => "{"wasd xeurnpb".char_list()[choice % 12]}"
       :rewind(count) => "u".repeat(count % 50)
       :follow(count) => "r{solution.first_bytes(count % solution.size)}"
       :solve => "r{solution}"
+      :tie(choice) => "r{["da", "ws", "sw"][choice % 3]}{solution}"
+      :bring_back => "b"
       :stop(is_killed) => {
         journal =
           Journal.read(if is_killed { header(0) + journal.records } else { sealed(journal) })

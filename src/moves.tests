@@ -25,6 +25,7 @@ pub fn command_of(key: Char, game: Game) -> Command {
   match key {
     'u' => :undo
     'r' => :restart
+    'b' => :bring_back_best
     'n' => :go_to(game.room_after(1))
     'p' => :go_to(game.room_after(-1))
     else => :play(action_of(key))
