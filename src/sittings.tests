@@ -90,6 +90,25 @@ test "a signal loses nothing, not even a stamp whose turns were undone" with sce
   })
 }
 
+test "B brings back a finish that was undone in an earlier sitting, and that's saved"
+    with scenarios {
+  at_home(() => {
+    first = start()
+    finished = press(first, solutions[0])
+    expect finished.contains("turn 24 ") and finished.contains("Press Enter for the next room.")
+    quit(first, "{"u".repeat(24)}q")
+
+    second = start()
+    expect press(second, "").contains("turn 0 ")
+    expect press(second, "b") == finished
+    quit(second)
+
+    third = start()
+    expect press(third, "") == finished
+    expect press(third, "u").contains("turn 23 ")
+  })
+}
+
 test "only the news of a refused move is forgotten" with scenarios {
   at_home(() => {
     first = start()
@@ -182,7 +201,7 @@ test "the room that's chosen in the register is saved, but not one that's only m
 test "a missing folder shows NOT SAVED, and Q asks, until the folder is made" with scenarios {
   at_home(() => {
     game = start("--save gone/vault.save")
-    expect press(game, "axur?\x1b").contains("0/12 stamped")  // None of those is a change.
+    expect press(game, "axurb?\x1b").contains("0/12 stamped")  // None of those is a change.
     expect press(game, "d").lines()[0].ends_with("turn 1 · par 24 · NOT SAVED")
     expect frame_of(game).runs()[0].filter(run => run.style.reverse).map(run => run.text)
       == ["NOT SAVED"]

@@ -175,6 +175,7 @@ fn room_command(game: Game) -> Command? {
   if is_typed('x') { return :play(:swap_labels) }
   if is_typed('u') or ui.is_pressed(:backspace) { return :undo }
   if is_typed('r') { return :restart }
+  if is_typed('b') { return :bring_back_best }
   if is_typed('n') { return :go_to(game.room_after(1)) }
   if is_typed('p') { return :go_to(game.room_after(-1)) }
   if game.visit().vault.is_finished() and ui.is_pressed(:enter) {

@@ -146,6 +146,84 @@ test "a finished room is stamped, and keeps its best score" {
   expect press(edit game, "rwsws{solutions[0]}").contains("turn 28 · best 24 · par 24 · 1/")
 }
 
+const way_on = "Press Enter for the next room."
+
+test "B brings back the finish just as it stood, with its ledger, and Enter goes on" {
+  var game = Game.new(0)
+  finished = render(edit game, solutions[0])
+  expect finished.text().contains("turn 24 · best 24") and finished.text().contains(way_on)
+  ledger = press(edit game, "l")
+  expect page_text(ledger).starts_with("turn 3 You lift bag A")
+
+  // The last two leave the news of a refused move, which isn't part of the finish.
+  expect render(edit game, each("lrb", "lrB", "lsrb", "lrdxb")).runs() == finished.runs()
+  expect press(edit game, "l") == ledger
+  expect press(edit game, "l\r").starts_with("2. Second Thoughts")
+}
+
+test "U steps back through the finish that B brought back, and play goes on from there" {
+  var game = Game.new(0)
+  finished = press(edit game, solutions[0])
+  expect press(edit game, "u".repeat(21)).contains("turn 3 ")
+  expect press(edit game, "b") == finished
+  before = copy game
+  expect press(edit game, "b") == finished and game == before
+  screen = press(edit game, "u")
+  expect screen.contains("turn 23 ") and screen.contains("A tan bag in hand, OPEN")
+  expect not screen.contains(way_on)
+  expect press(edit game, "s") == finished
+}
+
+test "B brings back a later finish if it's shorter" {
+  var game = Game.new(0)
+  expect press(edit game, "da{solutions[0]}").contains("best 26")
+  expect press(edit game, "rb").contains("turn 26 ")
+  expect page_text(press(edit game, "l")).starts_with("turn 5 You lift bag A")
+  expect press(edit game, "l{"u".repeat(26)}").contains("turn 0 ")
+  expect press(edit game, solutions[0]).contains("best 24")
+  expect press(edit game, "rb").contains("turn 24 ")
+  expect page_text(press(edit game, "l")).starts_with("turn 3 You lift bag A")
+}
+
+test "B doesn't bring back a later finish that's longer" {
+  var game = Game.new(0)
+  expect press(edit game, "{solutions[0]}rda{solutions[0]}").contains("turn 26 · best 24")
+  expect press(edit game, each("rb", "b")).contains("turn 24 · best 24")
+}
+
+test "of two finishes with the same score, B brings back the earlier, even from the later" {
+  var game = Game.new(0)
+  expect press(edit game, "da{solutions[0]}rsw{solutions[0]}").contains("turn 26 · best 26")
+  expect press(edit game, "{each("rb", "b")}{"u".repeat(25)}").contains("turn 1 ")
+  expect game.visit().vault.clerk == Spot { x: 1, y: 1 }
+}
+
+test "B does nothing in a room with no stamp, or behind a page" {
+  var game = Game.new(0)
+  screen = press(edit game, "ddb")
+  expect screen.contains("turn 2 ") and screen.contains("A tan bag underfoot")
+  other = press(edit game, "r{solutions[0]}rnb")
+  expect other.starts_with("2. Second Thoughts") and other.contains("turn 0 ")
+  page = each("l", "?", "m")
+  first = press(edit game, "p{page}b{page}")
+  expect first.starts_with("1. Red Things") and first.contains("turn 0 ")
+}
+
+test "a B that has nothing to do leaves even the news of a refused move" {
+  var game = Game.new(0)
+  (keys, news) = each(("dd d", "That's a wall."), ("{solutions[0]}s"[..], "already stamped"))
+  before = press(edit game, keys)
+  expect before.contains(news) and press(edit game, "b") == before
+}
+
+test "U goes on back through the finish to the attempt that B replaced, even if B was held" {
+  var game = Game.new(0)
+  replaced = render(edit game, "{solutions[0]}rdd d")
+  before = copy game
+  expect press(edit game, "bbb{"u".repeat(24)}").contains("turn 0 ")
+  expect render(edit game, "u").runs() == replaced.runs() and game == before
+}
+
 test "N and P change rooms, and a room stays as it was left" {
   var game = Game.new(0)
   expect press(edit game, "dd n").contains("2. Second Thoughts")
@@ -449,13 +527,14 @@ test "no turn is played behind the register, and closing it goes back to the sam
   expect press(edit game, "{each("m", "lm", "?m")}sad exurnp{each("m", "\x1b")}") == before
 }
 
-data State { model: Model, turn: Int = 0 }
+// The moves are the keys that led here from the room's start.
+data State { model: Model, moves: Text = "" }
 
 // A plainer sitting, which keeps every state that each room has been through in one list. A restart
-// is just one more state.
+// is just one more state, and B restarts and types the best finish's moves again.
 data Sitting {
   histories: List<List<State>>,
-  bests: List<Int?>,
+  bests: List<Text?>,
   at: Int = 0,
   page: Char? = none,
   choice: Int = 0,
@@ -487,26 +566,35 @@ fn Sitting.press(edit self, key: Char) {
 
   if @page is not none { return }
 
-  var State { model, turn } = copy @latest(@at)
+  var State { model, moves } = copy @latest(@at)
+  if key == 'b' {
+    if @bests[@at] is some(best) and best != moves {
+      for again in "r{best}".char_list() { @press(again) }
+    }
+
+    return
+  }
+
   edit history = @histories[@at]
   match key {
     'u' => history.truncate(max(history.size - 1, 1))
-    'r' => if turn > 0 { history.push(State { model: Model.of(rooms[@at].start) }) }
+    'r' => if moves.size > 0 { history.push(State { model: Model.of(rooms[@at].start) }) }
     'n' => @at = (@at + 1) % rooms.size
     'p' => @at = (@at + rooms.size - 1) % rooms.size
     '\r' => if model.is_finished() { @at = (@at + 1) % rooms.size }
     else => if model.play(action_of(key)) {
-      turn += 1
-      if model.is_finished() and turn < (@bests[@at] else Int.max_value()) { @bests[@at] = turn }
-      history.push(State { model, turn })
+      moves.push_char(key)
+      score_to_beat = @bests[@at].map(best => best.size) else Int.max_value()
+      if model.is_finished() and moves.size < score_to_beat { @bests[@at] = moves }
+      history.push(State { model, moves })
     }
   }
 }
 
 fn Sitting.heading(self) -> Text {
-  best = if @bests[@at] is some(turns) { "best {turns} · " } else { "" }
-  "{@at + 1}. {rooms[@at].title} turn {@latest(@at).turn} · {best}par {rooms[@at].par} · "
-    + "{@bests.count(it => it is not none)}/12 stamped"
+  best = if @bests[@at] is some(moves) { "best {moves.size} · " } else { "" }
+  "{@at + 1}. {rooms[@at].title} turn {@latest(@at).moves.size} · {best}"
+    + "par {rooms[@at].par} · {@bests.count(it => it is not none)}/12 stamped"
 }
 
 fn Sitting.has_something_to_lose(self) -> Bool {
@@ -523,6 +611,8 @@ type Step =
   | rewind(u8)
   | follow(u8)
   | solve(dawdles: Bool)
+  | tie(u8)
+  | bring_back
   | glance(at_ledger: Bool)
   | choose(ups: u8, downs: u8, goes: Bool)
 
@@ -538,9 +628,11 @@ test "any keys, in any rooms, agree with a plainer sitting" (steps: Steps, uses_
       :rewind(count) => "u".repeat(count % 50)
       :follow(count) => "r{solution.first_bytes(count % solution.size)}"
       :solve(dawdles) => "r{if dawdles { there_and_back(solution) } else { "" }}{solution}"
-      :glance(at_ledger) => if at_ledger { "lduren\rl" } else { "?a xp?" }
+      :tie(choice) => "r{["da", "ws", "sw"][choice % 3]}{solution}"
+      :bring_back => "b"
+      :glance(at_ledger) => if at_ledger { "ldurben\rl" } else { "?a xbp?" }
       :choose(ups, downs, goes) => {
-        "m{"w".repeat(ups % 14)}dun{"s".repeat(downs % 14)}{if goes { "\r" } else { "m" }}"
+        "m{"w".repeat(ups % 14)}dubn{"s".repeat(downs % 14)}{if goes { "\r" } else { "m" }}"
       }
     }
 
@@ -549,6 +641,10 @@ test "any keys, in any rooms, agree with a plainer sitting" (steps: Steps, uses_
     expect screen.lines()[0].words().list().join(" ") == sitting.heading()
     expect screen.contains("Press Enter") == sitting.can_move_on()
     for at, visit in game.visits { expect sitting.latest(at).model.agrees_with(visit.vault) }
+
+    // Finishes that tie can end on the same board, so this compares the way there too.
+    history = sitting.histories[sitting.at].last_items(game.visit().turns.size + 1)
+    for at, turn in game.visit().turns { expect history[at].model.agrees_with(turn.before) }
   }
 
   var session = ui.Session.new((80, 24))
