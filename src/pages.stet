@@ -11,6 +11,7 @@ const keys = [
   ("E", "Open or shut the bag in hand."),
   ("X", "Swap the labels of the bag in hand and the bag underfoot."),
   ("U and R", "Undo a turn, or restart the room. U takes back a restart too."),
+  ("B", "Bring back your best finish. U then steps back through it."),
   ("N and P", "Go to the next or the previous room."),
   ("L", "Read the ledger, which explains all that has happened here."),
   ("M", "Open the register, to see what's left and choose a room."),
@@ -34,7 +35,6 @@ pub fn handbook() {
       for (key, meaning) in keys { entry(key, 14, meaning) }
       ui.label("")
       for at, regulation in regulations { entry("{at + 1}.", 3, regulation) }
-      ui.label("")
       ui.text("The game saves by itself as you play, unless you start it with --no-save.")
     })
   })

@@ -4,6 +4,7 @@
 │ E             Open or shut the bag in hand.                                  │
 │ X             Swap the labels of the bag in hand and the bag underfoot.      │
 │ U and R       Undo a turn, or restart the room. U takes back a restart too.  │
+│ B             Bring back your best finish. U then steps back through it.     │
 │ N and P       Go to the next or the previous room.                           │
 │ L             Read the ledger, which explains all that has happened here.    │
 │ M             Open the register, to see what's left and choose a room.       │
@@ -18,7 +19,6 @@
 │ 5. If swallowing itself would make the label false, the bag also turns       │
 │    inside out, and shows its gray lining.                                    │
 │ 6. An inspector stops you for anything forbidden that the search turns up.   │
-│                                                                              │
 │ The game saves by itself as you play, unless you start it with --no-save.    │
 ╰──────────────────────────────────────────────────────────────────────────────╯
 ↑↓ scroll  Esc back  Q quit
