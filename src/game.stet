@@ -3,21 +3,22 @@ import ./census { Entry }
 import ./rooms { Room, rooms }
 import ./vault { Action, Event, Refusal, Vault }
 
-// A turn that has been played, with the room as it stood before it.
+// A turn that has been played, with the room as it stood before it. Turns are kept Frozen, so that
+// a best finish shares their boards with every attempt that starts from it.
 pub data Turn { before: Vault, events: List<Event> }
 
 // An attempt at a room, as it stood when a restart or the best finish took its place. A refusal was
 // its latest news.
-pub data Attempt { vault: Vault, turns: List<Turn>, refusal: Refusal? }
+pub data Attempt { vault: Vault, turns: List<Frozen<Turn>>, refusal: Refusal? }
 
 // An attempt at a room, as it stood when it reached the counter.
-pub data Finish { vault: Vault, turns: List<Turn> }
+pub data Finish { vault: Vault, turns: List<Frozen<Turn>> }
 
 // The player's progress in one room.
 pub data Visit {
   vault: Vault,
   // The turns since the latest restart.
-  turns: List<Turn> = [],
+  turns: List<Frozen<Turn>> = [],
   // The earliest comes first.
   given_up: List<Attempt> = [],
   // The shortest finish so far, and the earliest of those that tie.
@@ -68,7 +69,7 @@ spec fn Finish.leads_from(self, start: Vault) -> Bool {
 
 spec fn is_at_counter(vault: Vault) -> Bool { vault.plan.tile(vault.clerk) is :counter }
 
-spec fn comes_from(start: Vault, turns: [Turn], vault: Vault) -> Bool {
+spec fn comes_from(start: Vault, turns: [Frozen<Turn>], vault: Vault) -> Bool {
   has_same_things(vault, start)
     and (every turn in turns { has_same_things(turn.before, start) })
     and start == if turns.size == 0 { vault } else { turns[0].before }
@@ -129,7 +130,7 @@ pub fn Game.play(edit self, action: Action) {
     :played(vault, events) => @refusal is none
       and @here().vault == vault
       and @here().turns
-        == (old self).here().turns + [Turn { before: (old self).here().vault, events }]
+        == (old self).here().turns + [Frozen.of(Turn { before: (old self).here().vault, events })]
     :refused(refusal) => @refusal == refusal and @here() == (old self).here()
   }
 
@@ -158,7 +159,7 @@ fn outcome(take vault: Vault, action: Action) -> Outcome {
 fn Visit.play(edit self, action: Action) {
   before = @vault
   events = @vault.play(action)
-  @turns.push(Turn { before, events })
+  @turns.push(Frozen.of(Turn { before, events }))
   if not @vault.is_finished() { return }
   if @best_score() is some(score) and score <= @turns.size { return }
   @best = Finish { vault: @vault, turns: @turns }

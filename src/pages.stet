@@ -41,7 +41,7 @@ pub fn handbook() {
 }
 
 // Lists every event in the room, by its turn.
-pub fn ledger(turns: [Turn]) {
+pub fn ledger(turns: [Frozen<Turn>]) {
   // Only the lines that are on the screen are put into words.
   var lines = List<(Size, Size)>()
   for turn in 0..turns.size {

@@ -7,6 +7,7 @@ import ./player { Player }
 fn main() {
   program = Env.get("PROGRAM") else panic("PROGRAM isn't set")
   keeps_a_long_game("{program}")
+  brings_back_a_long_finish("{program}")
   survives_any_ending("{program} --save ending.save")
   waits_for_its_folder("{program} --save gone/vault.save")
   survives_a_failed_write("{program} --save small.save")
@@ -42,6 +43,28 @@ fn keeps_a_long_game(game: exec.Command) {
       second.press("u", until: "turn 50005 ")
     },
   )
+  second.expect_exit("q", 0)
+}
+
+// This goes on from the long game above.
+fn brings_back_a_long_finish(game: exec.Command) {
+  var first = Player.start(game)
+  first.press("", until: "turn 50005 ")
+  first.press("sassedddwwwddssddwsss", until: "turn 50026 · best 50026 ")
+  must_take_under(
+    2s,
+    "a hundred keys with B",
+    () => for _ in 0..25 {
+      first.press("r", until: "turn 0 ")
+      first.press("b", until: "turn 50026 ")
+      first.press("u", until: "turn 50025 ")
+      first.press("b", until: "turn 50026 ")
+    },
+  )
+  first.expect_exit("q", 0)
+
+  var second = Player.start(game)
+  must_take_under(2s, "opening after B", () => second.press("", until: "turn 50026 "))
   second.expect_exit("q", 0)
 }
 
