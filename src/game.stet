@@ -243,6 +243,11 @@ pub fn Game.bring_back_best(edit self) {
           + if (old self).here().turns.is_empty() { [] } else { [(old self).attempt()] }
   }
 
+  // A stamped room ends up at the counter, on the turn that the heading gives as its best score.
+  claim if (old self).here().best is not none {
+    is_at_counter(@here().vault) and (old self).here().best_score() == @here().turns.size
+  }
+
   best = @visit().best else return
   if @visit().vault == best.vault and @visit().turns == best.turns { return }
 
@@ -269,6 +274,13 @@ fn Game.go_to(edit self, room: RoomIndex) {
 // Returns whether the command changed anything but the news of a refused move.
 pub fn Game.obey(edit self, command: Command) -> Bool {
   claim result == not is_same_but_for_refusals(self, old self)
+
+  // A best finish was really played in its room. Only a move there can make one, and that's the
+  // attempt which the move has just finished.
+  claim every at in 0..rooms.size {
+    @visits[at].best == (old self).visits[at].best
+      or (command is :play(_) and at == @room_index and @stands_at_best())
+  }
 
   before = @place()
   match command {
