@@ -50,3 +50,67 @@ All of it was in the built game, on a terminal.
   and B on such a finish, it takes 1.6 s and 1.7 GB.
 
 I didn't try a real power cut, or a save that its user may not write.
+
+## 2027-01-07, of 59fd20f
+A second look at the same code, where the review above didn't go. Two small bugs, both in opening a
+save after a power cut. None in the rules or the screen. The bug above is still open.
+
+Both bugs break this rule of NOTES.md: a save that's cut short or has a gap of zeros "opens at the
+gap", if "all that's missing is from sittings that were killed or lost power". I made the gaps by
+hand, and had no real power cut.
+
+### Bug: a gap of one to four zeros in a killed sitting locks the player out of all earlier ones
+Input, with an empty home folder:
+1. Play the solution, and press Q. The save has 158 bytes.
+2. Start again, press N D D, and end the game with `kill -9`.
+3. Zero the first three bytes of that sitting, and start again:
+   `dd if=/dev/zero of=$HOME/.bag-collector.save bs=1 seek=158 count=3 conv=notrunc`
+
+The right answer is to open room 1 at "turn 24 · best 24", since all of step 1 is intact. The game
+does that with `count=5` or `count=6`.
+
+What it did: with a count of 1, 2, 3 or 4, it said "it's damaged" and exited with 1. The stamp is
+out of reach unless the player mends the file by hand.
+
+A power cut could leave such a gap, though rarely. A save of 811 changes ends 3 bytes before the end
+of a 4,096-byte block. If the next sitting's bytes reach the following block but not that one, the
+gap is 3 zeros. That file was refused too.
+
+### Bug: a first sitting that loses the start of its file stops the game from starting
+Input, with an empty home folder:
+1. Play the solution, and end the game with `kill -9`.
+2. Replace all 158 bytes of the save with zeros, as a power cut can when the file's size reaches the
+   disk and its bytes don't. Start again.
+
+The right answer is a new game, since all that's missing is from a killed sitting. The game gives
+that if the file is cut to 38 bytes.
+
+What it did: it said "it isn't a save of this game" and exited with 1. Cutting the file to 20 bytes
+gave the same, and to 30 gave "it's damaged". No more progress is lost, but the game won't start
+until the file is deleted. If refusing such a file is meant, then it's NOTES.md that's wrong.
+
+### For the owner to decide
+- The review above only read what happens if the disk fails as a sitting ends. I ran it, by making
+  the last `fsync` fail with EIO, ENOSPC or EINVAL. The heading showed the new stamp and no warning,
+  and Q asked nothing. The game then said "not saved", exited with 0, and had cut the whole sitting
+  out of the file. So on a disk that can't sync at all, Q would lose every sitting, where a kill
+  would keep it. NOTES.md allows this. Should it?
+- Backspace doesn't undo on a terminal that sends it as Ctrl-H, even with `stty erase ^H`. U works.
+- Alt and a letter count as two keys, Esc and then the letter. So while Q's question shows, Alt-D
+  withdraws it and walks, and Alt-R withdraws it and restarts the room. U takes either back.
+
+### What I tried
+- A search of rooms 9 to 12, in a model of my own that lets a bag spill in any order. It finds par,
+  and nothing shorter. With the review above, that covers all twelve rooms.
+
+The rest was in the built game, on a terminal.
+- Saves and folders that may not be written or read, two games sharing a read-only save, and making
+  it writable during play. All went as NOTES.md says.
+- Failing locks, and writes that fail once. The first shows NOT SAVED, and the second recovers. If
+  only the very last write at Q fails, the game says "not saved", though nothing is lost.
+- 36 ledgers of random play, in every room, scrolled line by line in windows 80 to 100 wide. Each
+  had the same words as in a window large enough for all of it. A ledger of 200,000 turns opens and
+  scrolls at once, though its turn numbers then touch the text.
+- Arrow and function keys as xterm, rxvt and the Linux console send them, Esc with a key right
+  behind it, odd values of TERM, LANG and HOME, NO_COLOR, and odd command lines. After a paste whose
+  end marker never came, no key worked, not even Ctrl-C. That took a faulty terminal of my making.
