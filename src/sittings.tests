@@ -1,8 +1,8 @@
 // These tests run the real main on a simulated machine, several times over, to see what's saved.
 import extra/tui
 import server/scenarios {
-  HostProcess, becomes_true, main_host, set_disk_fault, read_file, read_file_bytes, remove_file,
-  run_command, start_command, wait, write_file,
+  HostProcess, becomes_true, main_host, power_loss, set_disk_fault, read_file, read_file_bytes,
+  remove_file, run_command, start_command, wait, write_file,
 }
 import unix
 import ./main
@@ -244,6 +244,57 @@ test "a game that ends unsaved says why, exits as usual, and leaves the last goo
 
     set_disk_fault(:ok)
     expect press(start(), "").contains("turn 1 ")
+  })
+}
+
+const at_risk = "bag-collector: this sitting may not survive a power cut: {home_save}: the system reported an error\n"
+
+test "if a sync fails as the game ends, it says so, and the next sitting has everything"
+    with scenarios {
+  (keys, exit_code) = each(("q", 0), ("\x03", 130), ("", 143))
+  good_syncs = each(0..3)
+  at_home(() => {
+    game = start()
+    expect press(game, solutions[0]).contains("1/12 stamped")
+    set_disk_fault(:error_after(good_syncs))
+    if keys.is_empty() { game.signal(:term) } else { game.type_text(keys) }
+    expect game.wait_for_exit(1s) == exit_code and game.stderr() == at_risk
+
+    set_disk_fault(:ok)
+    expect press(start(), "").contains("turn 24 · best 24")
+  })
+}
+
+test "a disk that can never sync keeps every sitting" with scenarios {
+  at_home(() => {
+    set_disk_fault(:error_after(0))
+    for turn in 1..=3 {
+      game = start()
+      expect press(game, "d").lines()[0].ends_with("turn {2 * turn - 1} · par 24 · 0/12 stamped")
+      quit(game, "aq")
+      expect game.stderr() == at_risk
+    }
+  })
+}
+
+test "a sitting that follows a failed sync survives a power cut" with scenarios {
+  at_home(() => {
+    quit(start(), "{solutions[0]}q")
+    second = start()
+    _ = press(second, "ndd")
+    set_disk_fault(:error_after(0))
+    quit(second)
+    set_disk_fault(:ok)
+    third = start()
+    quit(third, "uq")
+    expect third.stderr() == ""
+
+    power_loss()
+    main_host().start()
+    game = start()
+    screen = press(game, "")
+    expect screen.starts_with("2. Second Thoughts") and screen.contains("turn 1 ")
+    expect press(game, "p").contains("turn 24 · best 24")
   })
 }
 

@@ -45,6 +45,14 @@ pub fn Player.expect_exit(take self, keys: Str, exit_code: Int) {
   }
 }
 
+// Types keys that end the program, and returns what it leaves on the terminal, as one line.
+pub fn Player.last_words(edit self, keys: Str) -> Text {
+  terminal = Exec.stream(@child, :input) else panic("it has no terminal")
+  terminal.add(keys.bytes)
+  while tasks.limit_waits(10s, () => terminal.next()) is some(output) { _ = @screen.push(output) }
+  @screen.frame(0).text().lines().join("").trim()
+}
+
 pub fn Player.close_window(take self) {
   Net.close(Exec.stream(@child, :input) else panic("it has no terminal"))
   if tasks.limit_waits(10s, () => exec.wait_for_end(@child)) is :timed_out {

@@ -1,0 +1,31 @@
+// Runs the built program with every sync failing, to see all that the player is told. A simulated
+// machine leaves the runtime's own messages out of standard error.
+import exec
+import io
+import ./player { Player }
+
+fn main() {
+  program = Env.get("PROGRAM") else panic("PROGRAM isn't set")
+  if not can_trace() {
+    skip_file = Env.get("SKIP_FILE") else panic("SKIP_FILE isn't set")
+    return io.save("{skip_file}", "strace can't run here")
+  }
+
+  // The second sitting starts from a save that the first couldn't seal.
+  for turn in 1..=2 {
+    var player = Player.start(
+      "strace -fqq -o trace -e inject=fsync,fdatasync:error=EIO {exec.any_argument(program)}"
+    )
+    player.press("", until: "turn {turn - 1} ")
+    player.press("d", until: "turn {turn} · par 24 · 0/12 stamped")
+    said = player.last_words("q")
+    if not said.starts_with("bag-collector: this sitting may not survive a power cut: ")
+        or not said.ends_with(".bag-collector.save: the system reported an error") {
+      panic("it said {said}")
+    }
+  }
+}
+
+fn can_trace() -> Bool {
+  (exec.run("strace -o trace true") catch _ { return false }).output_if_ok() is not none
+}
