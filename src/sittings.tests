@@ -355,6 +355,25 @@ test "whatever fails in a sitting, the save still opens, at one of that sitting'
   })
 }
 
+test "whatever but the power fails as a sitting ends, the next has all that the screen showed"
+    with scenarios {
+  was_killed = each(false, true)
+  at_home(() => {
+    first = start()
+    _ = press(first, "d")
+    if was_killed { first.signal(:kill) } else { quit(first) }
+
+    game = start()
+    shown = press(game, "d ")
+    simulate(except: [:power_loss], () => {
+      game.type_text("\x03")
+      _ = game.wait_for_exit(1m)
+    })
+
+    expect press(start(), "") == shown
+  })
+}
+
 test "--help says that the game saves, where, and how to start afresh" with scenarios {
   at_home(() => {
     help = run_command("--help").stdout.words().list().join(" ")
