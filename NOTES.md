@@ -22,6 +22,9 @@ None.
 12. B only ever brings back a finish that I really played in this room, and its turn count is the
     room's best score.
 13. B changes no stamp, no best score and no other room.
+14. Ending the game properly never keeps less than killing it would.
+15. No power cut, even after a failed sync, costs me a sitting that ended with no failure, or locks
+    me out of it.
 
 ## Other rules
 - The goal in each room is to carry the ticket's property to the counter.
@@ -78,7 +81,13 @@ None.
   refused move isn't one, and nor is a page, or a U, R or B that has nothing to do.
 - Each change is written as it's made, so Q, Ctrl-C, SIGTERM, closing the window and a kill lose
   nothing that the screen has shown. A power cut may lose what was done since a sitting last ended
-  properly. If the disk fails as a sitting ends, the save goes back to what that sitting loaded.
+  properly, with no failure.
+- If all is written but the ending fails, standard error has one line, with the file, the reason and
+  "may not survive a power cut". The exit code is the usual one. That sitting counts as a killed
+  one, until a later one ends with no failure.
+- The first proper end after a killed sitting replaces the file with a new copy, since a failed sync
+  can spoil a file unseen. A symbolic link and the permissions stay, but other hard links keep the
+  old file. A file that can't be replaced, as in a read-only folder, is written again in place.
 - With 50,000 turns kept, the game opens within two seconds, and keys answer at once.
 - From the first change that isn't saved, the heading shows NOT SAVED in place of the count of
   stamps. Play goes on, the last good save still opens, and every key tries again, Q included. If

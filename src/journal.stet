@@ -62,17 +62,24 @@ pub fn header(sealed_size: Size) -> List<u8> {
   bytes
 }
 
-// Fails with a Flaw. An empty file has no commands.
-pub fn Journal.read(file: [u8]) -> Journal {
-  var journal = Journal {}
-  if file.is_empty() { return journal }
+// Reads the header, or fails with a Flaw. An empty file has nothing sealed.
+pub fn sealed_size_of(file: [u8]) -> Size {
+  if file.is_empty() { return 0 }
   if not file.starts_with(title) { fail Flaw.not_a_save }
 
   stated_size = file.le64(title.size) else fail Flaw.damaged
   sealed_size = Size.of(stated_size) else fail Flaw.damaged
-  body = file.strip_prefix(header(sealed_size)) else fail Flaw.damaged
+  if not file.starts_with(header(sealed_size)) { fail Flaw.damaged }
+  sealed_size
+}
 
-  for record in before_lost_writes(body).chunks(record_size) {
+// Fails with a Flaw. An empty file has no commands.
+pub fn Journal.read(file: [u8]) -> Journal {
+  var journal = Journal {}
+  if file.is_empty() { return journal }
+
+  sealed_size = sealed_size_of(file)
+  for record in before_lost_writes(file[header_size..]).chunks(record_size) {
     if record.size == record_size {
       journal.add(command_in(record))
       if not journal.records.ends_with(record) { fail Flaw.damaged }

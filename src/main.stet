@@ -68,10 +68,6 @@ fn main() -> u8 {
   }
 
   exit_code = play(edit game, edit saver)
-  saver.save(is_ending: true)
-  if saver.failure is some(reason) {
-    Log.line("bag-collector: not saved: {unquoted_line(reason)}")
-  }
-
+  if saver.close() is some(warning) { Log.line("bag-collector: {unquoted_line(warning)}") }
   exit_code
 }

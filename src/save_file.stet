@@ -1,9 +1,9 @@
 // Keeps a journal in a file, which no other game may use meanwhile.
 //
-// The file is written in place, since replacing it would lose its lock. Nothing waits for the disk
-// until the sitting ends, so keys stay quick.
+// During play the file is written in place, since replacing it would lose its lock. Nothing waits
+// for the disk until the sitting ends, so keys stay quick, and a disk that can't sync still saves.
 import io
-import ./journal { Flaw, Journal, header, header_size, title }
+import ./journal { Flaw, Journal, header, header_size, sealed_size_of, title }
 
 pub table Conflict | message: Str {
   in_use           | "it's in use by another game"
@@ -22,6 +22,11 @@ pub type SaveFile {
   loaded_size: Size = 0,
   stored_size: Size = 0,
   own_size: Size = 0,
+  // The size of the records that were sealed when the file was last read.
+  sealed_size: Size = 0,
+  // Whether the file has been found with more than was sealed. A failed sync may have lost those
+  // bytes, though they read back, and then no later sync of this file can be trusted to save them.
+  is_in_doubt: Bool = false,
 }
 
 pub fn SaveFile.new(take path: Path) -> SaveFile { SaveFile { path } }
@@ -31,15 +36,28 @@ const time_to_let_go = 250ms
 
 // Fails if the file has to be refused. One that only can't be made or written is left to `store`.
 pub fn SaveFile.load(edit self) -> Journal {
+  found = @load_once()
+  if @is_as_left() { return found }
+
+  // The game that we waited for may have put a sealed copy in the file's place.
+  self = SaveFile.new(@path)
+  @load_once()
+}
+
+fn SaveFile.is_as_left(self) -> Bool {
+  @seen is not none and @seen == (io.stat(@path) catch _ { none })
+}
+
+fn SaveFile.load_once(edit self) -> Journal {
   @can_write = true
-  file = io.open_to_write(@path) catch _ {
+  file = io.open_to_write(@path, durable: false) catch _ {
     @can_write = false
     io.open(@path) catch io.Error { reason: :missing | :not_folder, .. } { return Journal.new() }
   }
 
   // A file that's only open to read can't have the whole lock, but a share keeps out writers.
   lock(file, time_to_let_go, shared: not @can_write) catch io.Error(_) { @can_write = false }
-  (found, stat) = read_journal(file)
+  (found, stat) = @read(file)
   size = found.records.size
   (@held, @seen, @loaded_size, @stored_size, @own_size) = (file, stat, size, size, size)
   found
@@ -49,13 +67,10 @@ pub fn SaveFile.load(edit self) -> Journal {
 pub fn SaveFile.store(edit self, journal: Journal) {
   if journal.records.is_empty() { return }
 
-  seen = @seen.take()
-  is_as_left = seen is not none and io.stat(@path) == seen
-  if is_as_left and @stored_size == journal.records.size {
-    @seen = seen
-    return
-  }
+  is_as_left = @is_as_left()
+  if is_as_left and @stored_size == journal.records.size { return }
 
+  @seen = none
   if not (is_as_left and @can_write) { @reopen(journal) }
   file = @held else panic("a file that was seen or reopened is held")
   @own_size = journal.records.size
@@ -65,34 +80,75 @@ pub fn SaveFile.store(edit self, journal: Journal) {
 
 // Takes up whatever file now has the name, if adding to it can't cost anyone's progress.
 fn SaveFile.reopen(edit self, journal: Journal) {
-  file = io.open_to_write(@path)
+  file = io.open_to_write(@path, durable: false)
   is_held = @held is some(held) and @can_write and held.stat().is_same_file(file.stat())
   if not is_held {
-    @held = none  // Its lock would keep out our own.
+    @let_go()  // Its lock would keep out our own.
     lock(file, 0s)
   }
 
-  (found, _) = read_journal(file)
+  (found, _) = @read(file)
   if not journal.records[..@own_size].starts_with(found.records) { fail Conflict.not_ours }
 
   @stored_size = found.records.size
   if not is_held { (@held, @can_write) = (file, true) }
 }
 
-// Stores the journal for good, and lets go of the file.
-pub fn SaveFile.close(edit self, journal: Journal) {
-  @store(journal)
+// Makes the journal that was just stored outlast a power cut. If this fails, the file is left as a
+// kill would leave it.
+pub fn SaveFile.seal(edit self, journal: Journal) {
   if journal.records.size == @loaded_size { return }
 
-  file = @held.take() else panic("a file that was stored is held")
-  file.sync() catch e {
-    // What failed to sync still reads back, so the next sitting would build on bytes that are lost.
-    _ = Disk.truncate_and_reopen(file.into_handle(), header_size + @loaded_size)
+  sealed_before = @sealed_size
+  @write_seal(journal) catch e {
+    @unseal(journal, sealed_before) catch _ {}  // The new seal is true too, if it has to stay.
     fail e
   }
+}
+
+fn SaveFile.write_seal(self, journal: Journal) {
+  file = @held else panic("a file that was stored is held")
+  if @is_in_doubt {
+    if replace_with_sealed_copy(@path, journal) { return }
+
+    // This mends less than a copy does, but cutting the file to write it again could lose it.
+    file.write_at(header_size + @sealed_size, journal.records[@sealed_size..])
+  }
+
+  file.sync()
+  io.sync_parent(@path)
 
   // This needs no sync, since the old header is still true.
   file.write_at(0, header(journal.records.size))
+}
+
+// Returns false if the file can only be written in place, as when its folder is read-only.
+fn replace_with_sealed_copy(path: Path, journal: Journal) -> Bool {
+  io.update(path, wait: 0s, contents => {
+    found = Journal.read(contents else [])
+    if not journal.records.starts_with(found.records) { fail Conflict.not_ours }
+    header(journal.records.size) + journal.records
+  }) catch io.Error { reason: :denied | :read_only | :busy, .. } {
+    return false
+  }
+
+  true
+}
+
+// Puts back the earlier seal. It writes the records again too, since the system may forget what it
+// has failed to sync.
+fn SaveFile.unseal(edit self, journal: Journal, sealed_size: Size) {
+  @let_go()  // Nothing can be written through a handle whose sync has failed.
+  @reopen(journal)
+  file = @held else panic("a file that was reopened is held")
+  file.write_at(0, header(sealed_size) + journal.records)
+}
+
+pub fn SaveFile.let_go(edit self) {
+  // If the file were just dropped, the runtime would report a failed sync in words of its own.
+  if take @held.take() is some(file) {
+    file.close() catch _ {}
+  }
 }
 
 fn lock(file: io.File, wait: Duration, shared: Bool = false) {
@@ -100,7 +156,7 @@ fn lock(file: io.File, wait: Duration, shared: Bool = false) {
 }
 
 // Also returns how the file looked just before it was read.
-fn read_journal(file: io.File) -> (Journal, io.Stat) {
+fn SaveFile.read(edit self, file: io.File) -> (Journal, io.Stat) {
   stat = file.stat()
   if stat.kind is not :file {
     fail file.error(if stat.kind is :folder { :is_folder } else { :not_file })
@@ -108,7 +164,12 @@ fn read_journal(file: io.File) -> (Journal, io.Stat) {
 
   // Someone else's file may be too large to read.
   if stat.size > 0 and file.read_exact(0, title.size) != title.bytes { fail Flaw.not_a_save }
-  (Journal.read(file.read_all()), stat)
+  contents = file.read_all()
+  found = Journal.read(contents)
+  @sealed_size = sealed_size_of(contents)
+  synced_size = if @sealed_size == 0 { 0 } else { header_size + @sealed_size }
+  if contents.size > synced_size { @is_in_doubt = true }
+  (found, stat)
 }
 
 // Writes records after the `stored_size` bytes of them that the file has.

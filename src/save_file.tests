@@ -21,6 +21,12 @@ fn opened(path: Path = "vault.save") -> SaveFile {
   file
 }
 
+fn SaveFile.close(edit self, journal: Journal) {
+  @store(journal)
+  @seal(journal)
+  @let_go()
+}
+
 fn found_in(path: Path = "vault.save") -> Journal { Journal.read(io.read(path)) }
 
 test "each store can be loaded, and closing seals it" {
@@ -144,12 +150,38 @@ test "a save that can't be written still loads, and is stored once it can be" {
   expect found_in() == journal_of("dd")
 }
 
-test "if the last sync fails, the save goes back to what was loaded" {
+test "if the last sync fails, the save is left as a kill would leave it" {
   io.save("vault.save", save_of("d"))
   var file = opened()
   Fs.failing_syncs = 1
   expect file.close(journal_of("dd")) fails io.Error { .. }
-  expect io.read("vault.save") == save_of("d")
+  expect io.read("vault.save") == header(5) + journal_of("dd").records
+}
+
+test "a save in a folder that can't be written is sealed in place, even after a failed sync" {
+  io.make_folders("folder")
+  io.save("folder/vault.save", save_of("d"))
+  file_details.chmod("folder", 0o555)
+  var file = opened("folder/vault.save")
+  Fs.failing_syncs = 1
+  expect file.close(journal_of("dd")) fails io.Error { .. }
+  file.let_go()
+
+  file = opened("folder/vault.save")
+  file.close(journal_of("dd "))
+  expect io.read("folder/vault.save") == save_of("dd ")
+  Disk.restart(each(0..10))
+  expect found_in("folder/vault.save") == journal_of("dd ")
+}
+
+test "a sealed copy doesn't replace what has taken the file's place" {
+  io.save("vault.save", header(0) + journal_of("d").records)
+  var file = opened()
+  file.store(journal_of("dd"))
+  contents = each(copy "hello".bytes, save_of("s"), save_of("dd "))
+  io.save("vault.save", contents)
+  expect file.seal(journal_of("dd")) fails _
+  expect io.read("vault.save") == contents
 }
 
 test "a power cut during a sitting leaves a save that opens, with all of the earlier sittings" {

@@ -42,16 +42,29 @@ pub fn Saver.obey(edit self, edit game: Game, command: Command) {
 }
 
 // Tries to leave the file with every change.
-pub fn Saver.save(edit self, is_ending: Bool = false) {
+pub fn Saver.save(edit self) {
   @failure = none
   if @place is :no_home and not @journal.records.is_empty() { @failure = "there's no home folder" }
   if edit @place is :file(file) {
-    explaining(file.path.display(), () => {
-      if is_ending { file.close(@journal) } else { file.store(@journal) }
-    }) catch trouble {
+    explaining(file.path.display(), () => file.store(@journal)) catch trouble {
       @failure = trouble.message
     }
   }
+}
+
+// Ends the sitting, and returns a warning for the player if anything failed.
+pub fn Saver.close(edit self) -> Text? {
+  @save()
+  var warning = @failure.map(reason => "not saved: {reason}")
+  :file(file) = edit @place else return warning
+  if warning is none {
+    explaining(file.path.display(), () => file.seal(@journal)) catch trouble {
+      warning = "this sitting may not survive a power cut: {trouble.message}"
+    }
+  }
+
+  file.let_go()
+  warning
 }
 
 fn explaining<T: Owned>(name: Str, work: fn() -> T fails io.Error | Flaw | Conflict) -> T {

@@ -50,9 +50,9 @@ fn Seen.play(edit self, sitting: Sitting) {
     :disk_fills => Fs.free_bytes = 0
   }
 
-  saver.save(is_ending: true)
-  if saver.failure is none and sitting.length is not :idle { @at_last_good_end = @latest }
-  if sitting.ending is :quit { expect saver.failure is none }
+  warning = saver.close()
+  if warning is none and sitting.length is not :idle { @at_last_good_end = @latest }
+  if sitting.ending is :quit { expect warning is none }
 
   Fs.failing_syncs = 0
   Fs.syncs_before_failure = none

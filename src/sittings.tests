@@ -146,6 +146,23 @@ test "of several games that start together, just one gets the file" with scenari
   })
 }
 
+test "a game that starts while another is ending has the file that the other leaves"
+    with scenarios {
+  at_home(() => {
+    first = start()
+    _ = press(first, "d")
+    first.signal(:kill)
+
+    second = start()
+    set_disk_fault(:slow(50ms))
+    second.type_text("dq")
+    third = start()
+    expect second.wait_for_exit(1s) == 0
+    expect run_command("", has_terminal: true).stderr.contains("it's in use")
+    expect press(third, " ").lines()[0].ends_with("turn 3 · par 24 · 0/12 stamped")
+  })
+}
+
 test "a file that isn't a save is refused and left alone, unless it's empty" with scenarios {
   at_home(() => {
     write_file("notes.txt", "hello")
@@ -252,7 +269,7 @@ const at_risk = "bag-collector: this sitting may not survive a power cut: {home_
 test "if a sync fails as the game ends, it says so, and the next sitting has everything"
     with scenarios {
   (keys, exit_code) = each(("q", 0), ("\x03", 130), ("", 143))
-  good_syncs = each(0..3)
+  good_syncs = each(0..2)
   at_home(() => {
     game = start()
     expect press(game, solutions[0]).contains("1/12 stamped")
@@ -371,6 +388,8 @@ test "whatever but the power fails as a sitting ends, the next has all that the 
     })
 
     expect press(start(), "") == shown
+    expect game.stderr().lines().size <= 1
+    expect game.stderr().is_empty() or game.stderr().contains("may not survive a power cut")
   })
 }
 

@@ -4,6 +4,9 @@ import exec
 import io
 import ./player { Player }
 
+const warning = "bag-collector: this sitting may not survive a power cut: "
+  + "./.bag-collector.save: the system reported an error"
+
 fn main() {
   program = Env.get("PROGRAM") else panic("PROGRAM isn't set")
   if not can_trace() {
@@ -18,13 +21,13 @@ fn main() {
     )
     player.press("", until: "turn {turn - 1} ")
     player.press("d", until: "turn {turn} · par 24 · 0/12 stamped")
-    said = player.last_words("q")
-    if not said.starts_with("bag-collector: this sitting may not survive a power cut: ")
-        or not said.ends_with(".bag-collector.save: the system reported an error") {
-      panic("it said {said}")
-    }
+    said = player.last_words("q").filter(line => not is_for_developers(line))
+    if said != [warning] { panic("it said {said}") }
   }
 }
+
+// Scripts get a development build, which alone also reports each kind of call that has failed.
+fn is_for_developers(line: Str) -> Bool { line.ends_with(" failed: other (said once an hour)") }
 
 fn can_trace() -> Bool {
   (exec.run("strace -o trace true") catch _ { return false }).output_if_ok() is not none

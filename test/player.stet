@@ -45,12 +45,14 @@ pub fn Player.expect_exit(take self, keys: Str, exit_code: Int) {
   }
 }
 
-// Types keys that end the program, and returns what it leaves on the terminal, as one line.
-pub fn Player.last_words(edit self, keys: Str) -> Text {
+// Types keys that end the program, and returns the lines that it prints after leaving the screen.
+pub fn Player.last_words(take self, keys: Str) -> List<Text> {
   terminal = Exec.stream(@child, :input) else panic("it has no terminal")
   terminal.add(keys.bytes)
-  while tasks.limit_waits(10s, () => terminal.next()) is some(output) { _ = @screen.push(output) }
-  @screen.frame(0).text().lines().join("").trim()
+  var output = List<u8>()
+  while tasks.limit_waits(10s, () => terminal.next()) is some(more) { output.extend(more) }
+  (_, some(printed)) = output.cut_bytes("\x1b[?1049l") else panic("it didn't leave the screen")
+  printed.utf8_lossy().lines().map(line => "{line}")
 }
 
 pub fn Player.close_window(take self) {
