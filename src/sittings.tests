@@ -190,6 +190,43 @@ test "a damaged save is refused and left alone, and deleting it starts afresh" w
   })
 }
 
+fn save_at_home() -> List<u8> { read_file_bytes(home_save) else panic("it wasn't saved") }
+
+fn with_zeros(save: [u8], at: Size, count: Size) -> List<u8> {
+  save[..at] + List.filled(count, u8(0)) + save[at + count..]
+}
+
+fn play_and_kill(keys: Str) {
+  game = start()
+  _ = press(game, keys)
+  game.signal(:kill)
+  expect game.wait_for_exit(1s) is not none
+}
+
+// Puts these contents in the save's place, and returns what the game says as it refuses them.
+fn refusal_of(contents: [u8]) -> Text {
+  write_file(home_save, contents)
+  refused = run_command("", has_terminal: true)
+  expect refused.exit_code == 1 and read_file_bytes(home_save) == contents
+  refused.stderr
+}
+
+test "a tiny gap in a killed sitting opens, and one in an earlier sitting doesn't" with scenarios {
+  count = each(1..=5)
+  (at, room, turn) =
+    each((158, "1. Red Things", "turn 24 · best 24"), (163, "2. Second Thoughts", "turn 0 "))
+  at_home(() => {
+    quit(start(), "{solutions[0]}q")
+    play_and_kill("ndd")
+    whole = save_at_home()
+    expect refusal_of(with_zeros(whole, 58, 3)).contains("damaged")
+
+    write_file(home_save, with_zeros(whole, at, count))
+    screen = press(start(), "")
+    expect screen.starts_with(room) and screen.contains(turn)
+  })
+}
+
 test "--no-save reads and writes nothing, and can't be given with --save" with scenarios {
   at_home(() => {
     quit(start(), "ddq")
