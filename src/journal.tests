@@ -104,6 +104,46 @@ test "a gap of zeros ends the records that weren't sealed, and damages those tha
   expect Journal.read(header(each(15, 25)) + body) fails :damaged
 }
 
+// Few enough records that the gaps often overlap, and start on either side of the seal.
+type Commands = List<Command> where it.size <= 12
+
+test "any gaps open at the last whole change before them, unless they reach a sealed one" (
+  played: Commands,
+  sealed_count: u8,
+  gaps: List<(u8, u8)>,
+) {
+  var journal = Journal.new()
+  for command in played { journal.add(command) }
+  records = journal.records
+  sealed_size = Int(sealed_count) % (played.size + 1) * record_size
+
+  var body = copy records
+  for (start, length) in gaps {
+    for at in Int(start)..min(Int(start) + Int(length) % 12, body.size) { body[at] = 0 }
+  }
+
+  var intact = 0
+  while intact < records.size and body[intact] == records[intact] { intact += 1 }
+  file = header(sealed_size) + body
+  if intact < sealed_size {
+    expect Journal.read(file) fails :damaged
+  } else {
+    expect Journal.read(file).records == records[..intact - intact % record_size]
+  }
+}
+
+test "a gap of any length opens, wherever it is in records that weren't sealed" {
+  records = journal_of(first_keys).records
+  for start in 0..records.size {
+    for end in start + 1..=records.size {
+      body = records[..start] + List.filled(end - start, u8(0)) + records[end..]
+      first_lost = start + (records[start..end].find_where(byte => byte != 0) else continue)
+      expect Journal.read(header(0) + body).records
+        == records[..first_lost - first_lost % record_size]
+    }
+  }
+}
+
 test "a save with the right checksums is still refused if play couldn't have written it" {
   var journal = Journal.new()
   journal.add(
