@@ -98,7 +98,9 @@ None.
 - A file is refused if it can't be read, isn't a regular file, isn't a save, is damaged or is in
   use. The game doesn't start, standard error names the file and says why, and the exit code is 1.
 - A save that's cut short or has a gap of zeros is damaged, unless all that's missing is from
-  sittings that were killed or lost power, with no proper end since. Then it opens at the gap.
+  sittings that were killed or lost power, with no proper end since. Then it opens at the last whole
+  change before the gap, even if that's one byte long. What follows a gap isn't progress, and may go
+  with no warning.
 - A save holds every change, even those that were undone, and opens by playing them again. One with
   a move that the rooms refuse is damaged, so changing a room or a rule can spoil old saves.
 - If the file is deleted or emptied during play, the next key writes all of it again. If other

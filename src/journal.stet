@@ -6,7 +6,8 @@
 // far, and then its own command's code.
 //
 // A sitting only adds records, and seals them as it ends. So a file that has lost sealed records is
-// damaged, while a last record that isn't sealed may just have been interrupted.
+// damaged, while those that aren't sealed may have been cut short, or lost to a power cut, which
+// leaves a gap of zeros.
 import crc
 import ./game { Command, Game }
 import ./rooms { rooms }
@@ -79,11 +80,12 @@ pub fn Journal.read(file: [u8]) -> Journal {
   if file.is_empty() { return journal }
 
   sealed_size = sealed_size_of(file)
-  for record in before_lost_writes(file[header_size..]).chunks(record_size) {
-    if record.size == record_size {
-      journal.add(command_in(record))
-      if not journal.records.ends_with(record) { fail Flaw.damaged }
-    } else if not journal.could_go_on_with(record) {
+  for record in file[header_size..].chunks(record_size) {
+    if command_in(record) is some(command) and record == journal.record_for(command) {
+      journal.add(command)
+    } else if commands.any(lost => is_remnant(record, journal.record_for(lost))) {
+      break  // What follows a gap can't be played.
+    } else {
       fail Flaw.damaged
     }
   }
@@ -92,31 +94,33 @@ pub fn Journal.read(file: [u8]) -> Journal {
   journal
 }
 
-// A power cut can leave zeros in place of records, and those after the gap can't be played. No
-// record ends in a zero, so whole ones never look like that.
-fn before_lost_writes(body: [u8]) -> [u8] {
-  (kept, _) = body.cut_bytes(List.filled(record_size, u8(0)))
-  kept[..(kept.find_last_where(byte => byte != 0) else -1) + 1]
+fn command_in(record: [u8]) -> Command? {
+  code = try record.get(record_size - 1)
+  commands.get(Int(code) - first_code)
 }
 
-fn command_in(record: [u8]) -> Command {
-  commands.get(Int(record[record_size - 1]) - first_code) else fail Flaw.damaged
+// The record that would come next, if this command did.
+fn Journal.record_for(self, command: Command) -> List<u8> {
+  var next = Journal { checksum: @checksum }
+  next.add(command)
+  next.records
 }
 
-// Whether some command's record would begin with these bytes.
-fn Journal.could_go_on_with(self, part: [u8]) -> Bool {
-  commands.any(command => {
-    var next = Journal { checksum: @checksum }
-    next.add(command)
-    next.records.starts_with(part)
-  })
+// Whether `found` is the record, but for bytes that are missing from its end or have become zeros.
+fn is_remnant(found: [u8], record: [u8]) -> Bool {
+  for at, byte in found {
+    if byte != 0 and byte != record[at] { return false }
+  }
+
+  true
 }
 
 // Fails if a command changes nothing, since the game would never have written that one.
 pub fn Journal.replay(self) -> Game {
   var game = Game.new(0)
   for record in @records.chunks(record_size) {
-    if not game.obey(command_in(record)) { fail Flaw.damaged }
+    command = command_in(record) else panic("a journal's records are whole")
+    if not game.obey(command) { fail Flaw.damaged }
   }
 
   game

@@ -58,16 +58,29 @@ test "an empty file is a new game, and any other needs the title" {
   ) fails :not_a_save
 }
 
-test "a save is refused if any bit of it changes, whether or not it's sealed" {
+test "a save is refused if any bit of it changes, unless that makes a gap after the seal" {
   journal = journal_of(first_keys)
-  file = header(each(0, journal.records.size)) + journal.records
+  sealed_size = each(0, journal.records.size)
+  file = header(sealed_size) + journal.records
   for at in 0..file.size {
     for bit in 0..8 {
       var changed = copy file
       changed[at] ^= u8(1 << bit)
-      expect Journal.read(changed) fails Flaw(_)
+      if changed[at] == 0 and at >= header_size + sealed_size {
+        whole_records = (at - header_size) / record_size
+        expect Journal.read(changed).records == journal.records[..whole_records * record_size]
+      } else {
+        expect Journal.read(changed) fails Flaw(_)
+      }
     }
   }
+}
+
+test "a gap doesn't excuse other damage to its own record, or to an earlier one" {
+  var body = copy journal_of("dd ").records
+  body[7] = 0
+  body[each(0, 4, 5, 6, 8, 9)] ^= 0x80
+  expect Journal.read(header(0) + body) fails :damaged
 }
 
 test "a sealed save is refused if it's cut short anywhere, or zeros cover its end" {
