@@ -194,3 +194,11 @@ test "a power cut during a sitting leaves a save that opens, with all of the ear
   Disk.restart(each(0..20))
   expect found_in().records.starts_with(journal_of(if is_closed { "dd sa" } else { "dd" }).records)
 }
+
+test "a power cut doesn't bring back what followed an earlier one's gap" {
+  io.save("vault.save", save_of("dd") + List.filled(5, u8(0)) + journal_of("dd sa").records[15..])
+  var file = opened()
+  file.store(journal_of("dda"))
+  Disk.restart(each(0..20))
+  expect found_in().records.starts_with(journal_of("dd").records)
+}
