@@ -1,6 +1,6 @@
 // Plays many sittings on a disk that fails, and checks what each leaves for the next.
+import io
 import system { FakeDisk }
-import ./rooms { rooms }
 
 with Fs, Disk, FileInfo, FileControl = FakeDisk.new()
 
@@ -24,20 +24,22 @@ type Ending =
   | syncs_stop(Calls)
   | one_change_fails(Calls)
   | disk_fills
+  | power_fails(Calls, seed: u8)
 
-data Sitting { length: Length, stride: u8, ending: Ending }
+data Sitting { length: Length, ending: Ending }
 type Sittings = List<Sitting> where it.size <= 6
 
 // What the player has seen, as the changes that lead to it.
-data Seen { latest: List<u8> = [], at_last_good_end: List<u8> = [] }
+data Seen { sittings: Size = 0, latest: List<u8> = [], at_last_good_end: List<u8> = [] }
 
 fn opened() -> Journal { Saver.open(path).0.journal }
 
 fn Seen.play(edit self, sitting: Sitting) {
   var (saver, game) = Saver.open(path)
-  for _ in 0..sitting.length.changes {
-    saver.obey(edit game, :go_to(game.room_after(1 + sitting.stride % (rooms.size - 1))))
-  }
+  @sittings += 1
+
+  // Each sitting has a stride of its own, so it never writes just what an earlier one lost.
+  for _ in 0..sitting.length.changes { saver.obey(edit game, :go_to(game.room_after(@sittings))) }
 
   expect saver.has_everything()
   @latest = saver.journal.records
@@ -48,6 +50,7 @@ fn Seen.play(edit self, sitting: Sitting) {
     :syncs_stop(calls) => Fs.syncs_before_failure = Int(calls) % 4
     :one_change_fails(calls) => Fs.failing_changes = [Int(calls)]
     :disk_fills => Fs.free_bytes = 0
+    :power_fails(calls, _) => Disk.power_loss_after = Int(calls) % 8
   }
 
   warning = saver.close()
@@ -58,6 +61,21 @@ fn Seen.play(edit self, sitting: Sitting) {
   Fs.syncs_before_failure = none
   Fs.failing_changes = []
   Fs.free_bytes = 1_000_000_000
+  if sitting.ending is :power_fails(_, seed) { @cut_power(seed) }
+}
+
+fn Seen.cut_power(edit self, seed: Int) {
+  Disk.restart(seed)
+  if @at_last_good_end.is_empty() {
+    _ = opened() catch _ {
+      io.remove(path)  // It has lost its header.
+      Journal.new()
+    }
+  }
+
+  kept = opened().records
+  expect kept.starts_with(@at_last_good_end)
+  @latest = kept
 }
 
 test "however a sitting ends, the next has all that it showed" (sittings: Sittings) {
@@ -68,11 +86,27 @@ test "however a sitting ends, the next has all that it showed" (sittings: Sittin
   }
 }
 
-test "no power cut costs a sitting that ended with no failure" (sittings: Sittings, seed: u8) {
+// The power may also fail after a sitting, in the way that its seed chooses.
+type Evenings = List<(Sitting, u8?)> where it.size <= 6
+
+test "no power cut costs a sitting that ended with no failure" (evenings: Evenings, last_seed: u8) {
   var seen = Seen {}
-  for sitting in sittings { seen.play(sitting) }
-  Disk.restart(seed)
-  if not seen.at_last_good_end.is_empty() {
-    expect opened().records.starts_with(seen.at_last_good_end)
+  for (sitting, power_cut) in evenings {
+    seen.play(sitting)
+    if power_cut is some(seed) { seen.cut_power(seed) }
+  }
+
+  seen.cut_power(last_seed)
+}
+
+// Few of the evenings above have one gap after another, so these all do.
+type Outages = List<(u8, u8)> where it.size <= 8
+
+test "nor do many power cuts in a row, each in the middle of a sitting" (outages: Outages) {
+  var seen = Seen {}
+  seen.play(Sitting { length: :brief, ending: :quit })
+  for (length, seed) in outages {
+    seen.play(Sitting { length: if length % 3 == 0 { :long } else { :brief }, ending: :kill })
+    seen.cut_power(seed)
   }
 }
