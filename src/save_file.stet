@@ -1,7 +1,7 @@
 // Keeps a journal in a file, which no other game may use meanwhile.
 //
-// During play the file is written in place, since replacing it would lose its lock. Nothing waits
-// for the disk until the sitting ends, so keys stay quick, and a disk that can't sync still saves.
+// During play the file is written in place, since replacing it would lose its lock. Adding to it
+// doesn't wait for the disk, so keys stay quick, and a disk that can't sync still saves.
 import io
 import ./journal { Flaw, Journal, header, header_size, sealed_size_of, title }
 
@@ -74,7 +74,7 @@ pub fn SaveFile.store(edit self, journal: Journal) {
   if not (is_as_left and @can_write) { @reopen(journal) }
   file = @held else panic("a file that was seen or reopened is held")
   @own_size = journal.records.size
-  append(file, @stored_size, journal.records[@stored_size..])
+  append(@path, file, @stored_size, journal.records[@stored_size..])
   (@seen, @stored_size) = (file.stat(), journal.records.size)
 }
 
@@ -145,10 +145,12 @@ fn SaveFile.unseal(edit self, journal: Journal, sealed_size: Size) {
 }
 
 pub fn SaveFile.let_go(edit self) {
-  // If the file were just dropped, the runtime would report a failed sync in words of its own.
-  if take @held.take() is some(file) {
-    file.close() catch _ {}
-  }
+  if @held.take() is some(file) { close(file) }
+}
+
+// If a file is just dropped after a failed sync, the runtime reports that in words of its own.
+fn close(take file: io.File) {
+  file.close() catch _ {}
 }
 
 fn lock(file: io.File, wait: Duration, shared: Bool = false) {
@@ -173,7 +175,7 @@ fn SaveFile.read(edit self, file: io.File) -> (Journal, io.Stat) {
 }
 
 // Writes records after the `stored_size` bytes of them that the file has.
-fn append(file: io.File, stored_size: Size, records: [u8]) {
+fn append(path: Path, file: io.File, stored_size: Size, records: [u8]) {
   size = file.size()
   if size == 0 {
     file.write_at(0, header(0)) catch e {
@@ -183,6 +185,24 @@ fn append(file: io.File, stored_size: Size, records: [u8]) {
   }
 
   end = header_size + stored_size
-  if size > end { file.resize(end) }  // A write was interrupted.
+  if size > end {
+    // A write was interrupted, or there's a gap. If a power cut undid the resize, old records would
+    // follow the new ones, which is damage.
+    file.resize(end)
+    sync_apart(path) catch _ {
+      // A zero marks the end instead, and has the next write try again.
+      return file.write_at(end, concat([records, "\x00"]))
+    }
+  }
+
   file.write_at(end, records)
+}
+
+// Syncs through a handle of its own, so that the one with the lock can still write if this fails.
+fn sync_apart(path: Path) {
+  file = io.open(path)
+  file.sync() catch e {
+    close(file)
+    fail e
+  }
 }

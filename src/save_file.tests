@@ -202,3 +202,19 @@ test "a power cut doesn't bring back what followed an earlier one's gap" {
   Disk.restart(each(0..20))
   expect found_in().records.starts_with(journal_of("dd").records)
 }
+
+test "nor if the disk can't sync, and then the save is sealed once it can" {
+  io.save("vault.save", save_of("dd") + List.filled(5, u8(0)) + journal_of("dd sase").records[15..])
+  var file = opened()
+  Fs.syncs_before_failure = 0
+  for keys in ["dda", "ddas"] {
+    file.store(journal_of(keys))
+    expect found_in() == journal_of(keys)
+  }
+
+  Fs.syncs_before_failure = none
+  is_closed = each(false, true)
+  if is_closed { file.close(journal_of("ddas")) }
+  Disk.restart(each(0..40))
+  expect found_in().records.starts_with(journal_of(if is_closed { "ddas" } else { "dd" }).records)
+}

@@ -14,7 +14,7 @@ fn main() {
     return io.save("{skip_file}", "strace can't run here")
   }
 
-  // The second sitting starts from a save that the first couldn't seal.
+  // The second sitting starts from a save that the first couldn't seal, and that ends in a gap.
   for turn in 1..=2 {
     var player = Player.start(
       "strace -fqq -o trace -e inject=fsync,fdatasync:error=EIO {exec.any_argument(program)}"
@@ -23,6 +23,7 @@ fn main() {
     player.press("d", until: "turn {turn} · par 24 · 0/12 stamped")
     said = player.last_words("q").filter(line => not is_for_developers(line))
     if said != [warning] { panic("it said {said}") }
+    io.open_to_write(".bag-collector.save").add([0, 0, 0])
   }
 }
 
