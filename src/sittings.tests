@@ -211,6 +211,21 @@ fn refusal_of(contents: [u8]) -> Text {
   refused.stderr
 }
 
+test "a proper end counts even if its sitting changed nothing" with scenarios {
+  was_killed = each(true, false)
+  at_home(() => {
+    if was_killed { play_and_kill(solutions[0]) } else { quit(start(), "{solutions[0]}q") }
+    idle = start()
+    if not was_killed { remove_file(home_save) }
+    quit(idle)
+    expect idle.stderr() == ""
+
+    whole = save_at_home()
+    expect whole.size == 158 and refusal_of(whole[..108]).contains("damaged")
+    expect refusal_of(with_zeros(whole, 58, 10)).contains("damaged")
+  })
+}
+
 test "a tiny gap in a killed sitting opens, and one in an earlier sitting doesn't" with scenarios {
   count = each(1..=5)
   (at, room, turn) =
