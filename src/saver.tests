@@ -1,6 +1,7 @@
 // Plays many sittings on a disk that fails, and checks what each leaves for the next.
 import io
 import system { FakeDisk }
+import ./journal { header_size }
 
 with Fs, Disk, FileInfo, FileControl = FakeDisk.new()
 
@@ -20,6 +21,7 @@ type Calls = u8 where it < 24
 type Ending =
   | kill
   | quit
+  | delete_and_quit
   | one_sync_fails
   | syncs_stop(Calls)
   | one_change_fails(Calls)
@@ -34,6 +36,12 @@ data Seen { sittings: Size = 0, latest: List<u8> = [], at_last_good_end: List<u8
 
 fn opened() -> Journal { Saver.open(path).0.journal }
 
+// Whether the save would open if it were cut off after this size of records.
+fn opens_with_only(size: Size) -> Bool {
+  _ = Journal.read(io.read(path)[..header_size + size]) catch Flaw(_) { return false }
+  true
+}
+
 fn Seen.play(edit self, sitting: Sitting) {
   var (saver, game) = Saver.open(path)
   @sittings += 1
@@ -46,6 +54,7 @@ fn Seen.play(edit self, sitting: Sitting) {
   match sitting.ending {
     :kill => return
     :quit => {}
+    :delete_and_quit => io.remove(path)
     :one_sync_fails => Fs.failing_syncs = 1
     :syncs_stop(calls) => Fs.syncs_before_failure = Int(calls) % 4
     :one_change_fails(calls) => Fs.failing_changes = [Int(calls)]
@@ -54,8 +63,8 @@ fn Seen.play(edit self, sitting: Sitting) {
   }
 
   warning = saver.close()
-  if warning is none and sitting.length is not :idle { @at_last_good_end = @latest }
-  if sitting.ending is :quit { expect warning is none }
+  if warning is none { @at_last_good_end = @latest }
+  if sitting.ending is :quit | :delete_and_quit { expect warning is none }
 
   Fs.failing_syncs = 0
   Fs.syncs_before_failure = none
@@ -76,6 +85,11 @@ fn Seen.cut_power(edit self, seed: Int) {
   kept = opened().records
   expect kept.starts_with(@at_last_good_end)
   @latest = kept
+  @expect_good_ends_sealed()
+}
+
+fn Seen.expect_good_ends_sealed(self) {
+  if not @at_last_good_end.is_empty() { expect not opens_with_only(@at_last_good_end.size - 1) }
 }
 
 test "however a sitting ends, the next has all that it showed" (sittings: Sittings) {
@@ -83,6 +97,17 @@ test "however a sitting ends, the next has all that it showed" (sittings: Sittin
   for sitting in sittings {
     seen.play(sitting)
     expect opened().records == seen.latest
+  }
+}
+
+test "a save may lose just what has been played since an ending with no failure" (
+  sittings: Sittings,
+) {
+  var seen = Seen {}
+  for sitting in sittings.filter(it => it.ending is not :power_fails(_, _)) {
+    seen.play(sitting)
+    seen.expect_good_ends_sealed()
+    if not seen.latest.is_empty() { expect opens_with_only(seen.at_last_good_end.size) }
   }
 }
 
