@@ -25,6 +25,8 @@ None.
 14. Ending the game properly never keeps less than killing it would.
 15. No power cut, even after a failed sync, costs me a sitting that ended with no failure, or locks
     me out of it.
+16. Once a sitting has ended with no failure, its save opens whole or is refused and left alone,
+    unless it's been emptied.
 
 ## Other rules
 - The goal in each room is to carry the ticket's property to the counter.
@@ -85,6 +87,8 @@ None.
 - If all is written but the ending fails, standard error has one line, with the file, the reason and
   "may not survive a power cut". The exit code is the usual one. That sitting counts as a killed
   one, until a later one ends with no failure.
+- A proper end counts even if its sitting changed nothing, so long as the save can be written. One
+  that can only be read then ends quietly.
 - The first proper end after a killed sitting replaces the file with a new copy, since a failed sync
   can spoil a file unseen. A symbolic link and the permissions stay, but other hard links keep the
   old file. A file that can't be replaced, as in a read-only folder, is written again in place.
@@ -103,8 +107,9 @@ None.
   with no warning.
 - A save holds every change, even those that were undone, and opens by playing them again. One with
   a move that the rooms refuse is damaged, so changing a room or a rule can spoil old saves.
-- If the file is deleted or emptied during play, the next key writes all of it again. If other
-  progress or anything else turns up in its place, that's left alone, and saving fails.
+- If the file is deleted or emptied during play, the next key writes all of it again, and all of it
+  then counts as this sitting's. If other progress or anything else turns up in its place, that's
+  left alone, and saving fails.
 - M opens the register from any page, and closes it. It has a line for each room: number, title,
   par, the best score if it's stamped, and the turn unless that's 0.
 - The register opens with the current room chosen, and marked by ">". Up and Down, or W and S, move

@@ -17,9 +17,8 @@ pub type SaveFile {
   can_write: Bool = false,
   // How the file looked when it was last read or written, unless something has failed since.
   seen: io.Stat? = none,
-  // Sizes of the journal's records: those that were loaded, those in the file when it was seen, and
-  // all that this game has loaded or tried to write.
-  loaded_size: Size = 0,
+  // Sizes of the journal's records: those in the file when it was seen, and all that this game has
+  // loaded or tried to write.
   stored_size: Size = 0,
   own_size: Size = 0,
   // The size of the records that were sealed when the file was last read.
@@ -59,7 +58,7 @@ fn SaveFile.load_once(edit self) -> Journal {
   lock(file, time_to_let_go, shared: not @can_write) catch io.Error(_) { @can_write = false }
   (found, stat) = @read(file)
   size = found.records.size
-  (@held, @seen, @loaded_size, @stored_size, @own_size) = (file, stat, size, size, size)
+  (@held, @seen, @stored_size, @own_size) = (file, stat, size, size)
   found
 }
 
@@ -97,7 +96,12 @@ fn SaveFile.reopen(edit self, journal: Journal) {
 // Makes the journal that was just stored outlast a power cut. If this fails, the file is left as a
 // kill would leave it.
 pub fn SaveFile.seal(edit self, journal: Journal) {
-  if journal.records.size == @loaded_size { return }
+  if journal.records.is_empty() { return }
+
+  // This sitting has changed nothing, so it's no failure if the file still can't be written.
+  if not @can_write {
+    @reopen(journal) catch _ { return }
+  }
 
   sealed_before = @sealed_size
   @write_seal(journal) catch e {
@@ -115,11 +119,11 @@ fn SaveFile.write_seal(self, journal: Journal) {
     file.write_at(header_size + @sealed_size, journal.records[@sealed_size..])
   }
 
+  // The records have to reach the disk before a header that vouches for them.
   file.sync()
   io.sync_parent(@path)
-
-  // This needs no sync, since the old header is still true.
   file.write_at(0, header(journal.records.size))
+  file.sync()
 }
 
 // Returns false if the file can only be written in place, as when its folder is read-only.

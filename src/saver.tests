@@ -1,4 +1,5 @@
 // Plays many sittings on a disk that fails, and checks what each leaves for the next.
+import file_details
 import io
 import system { FakeDisk }
 import ./journal { header_size }
@@ -134,4 +135,15 @@ test "nor do many power cuts in a row, each in the middle of a sitting" (outages
     seen.play(Sitting { length: if length % 3 == 0 { :long } else { :brief }, ending: :kill })
     seen.cut_power(seed)
   }
+}
+
+test "a save that can only be read ends quietly if nothing changed, and is sealed if it can be" {
+  var seen = Seen {}
+  seen.play(Sitting { length: :brief, ending: :kill })
+  file_details.chmod(path, 0o444)
+  var (saver, _) = Saver.open(path)
+  becomes_writable = each(false, true)
+  if becomes_writable { file_details.chmod(path, 0o644) }
+  expect saver.close() is none
+  expect opened().records == seen.latest and opens_with_only(0) == not becomes_writable
 }

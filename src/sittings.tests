@@ -321,7 +321,7 @@ const at_risk = "bag-collector: this sitting may not survive a power cut: {home_
 test "if a sync fails as the game ends, it says so, and the next sitting has everything"
     with scenarios {
   (keys, exit_code) = each(("q", 0), ("\x03", 130), ("", 143))
-  good_syncs = each(0..2)
+  good_syncs = each(0..3)
   at_home(() => {
     game = start()
     expect press(game, solutions[0]).contains("1/12 stamped")
