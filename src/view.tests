@@ -65,6 +65,13 @@ test "U takes back one turn at a time, and R takes back all of them" {
   if kept == 0 { expect game == Game.new(0) }
 }
 
+test "Backspace undoes whether it's sent as Ctrl-H or as Delete, but not behind a page" {
+  var game = Game.new(0)
+  expect press(edit game, "dd\x08").contains("turn 1 ")
+  expect press(edit game, "\x7f").contains("turn 0 ")
+  expect press(edit game, "dl\x08l").contains("turn 1 ")
+}
+
 test "U brings back the attempt that R gave up, and goes on back through its turns" {
   var game = Game.new(0)
   start = render(edit game, "")
