@@ -361,6 +361,15 @@ test "any key but Y only withdraws the question, wherever it's asked" {
   }
 }
 
+test "Backspace does just what U does, wherever it's pressed and however it's sent" {
+  var game = Game.new(0), session = busy_sitting(edit game)
+  _ = send(edit session, edit game, each("", "q", "r", "l"))
+  var with_u = copy game, session_with_u = copy session
+  screen = send(edit session_with_u, edit with_u, "u")
+  expect send(edit session, edit game, each("\x08", "\x7f")).runs() == screen.runs()
+  expect game == with_u
+}
+
 test "no single key ends a sitting that has something to lose, even if it's held" {
   var busy = Game.new(0)
   shown = busy_sitting(edit busy)
