@@ -56,6 +56,7 @@ None.
   restart keep its stamp, best score and best finish.
 - R puts the room back to its start at once. The count, the ledger and a best score go only by the
   turns since then. At turn 0, R gives up nothing, and leaves nothing more to undo.
+- Backspace does whatever U does, even on a terminal that sends it as Ctrl-H.
 - At turn 0, U brings back the room's latest attempt that was given up, exactly as it stood: board,
   bags, turn count, ledger and news, even if the news was of a move refused in this sitting.
 - A room's best finish is its shortest, and of two with the same score, the earlier. It's kept even

@@ -173,7 +173,7 @@ fn room_command(game: Game) -> Command? {
   if ui.is_pressed(:char(' ')) { return :play(:exchange) }
   if is_typed('e') { return :play(:open_or_shut) }
   if is_typed('x') { return :play(:swap_labels) }
-  if is_typed('u') or ui.is_pressed(:backspace) { return :undo }
+  if is_typed('u') or is_backspace() { return :undo }
   if is_typed('r') { return :restart }
   if is_typed('b') { return :bring_back_best }
   if is_typed('n') { return :go_to(game.room_after(1)) }
@@ -200,6 +200,11 @@ fn handle_register_keys(edit game: Game, edit saver: Saver) {
 // The screen names keys by their capitals, so either case works.
 fn is_typed(letter: Char) -> Bool {
   ui.is_pressed(:char(letter)) or ui.is_pressed(:char(letter.upper_ascii()))
+}
+
+// Some terminals send it as Ctrl-H.
+fn is_backspace() -> Bool {
+  ui.is_pressed(:backspace) or ui.is_pressed(:char('h'), :ctrl)
 }
 
 table walking_keys(direction: Direction) -> (Key, Char) {
