@@ -242,6 +242,24 @@ test "a tiny gap in a killed sitting opens, and one in an earlier sitting doesn'
   })
 }
 
+const advice = "To start a new game, move that file away."
+
+test "a first sitting that has lost its header is refused, with what to do about it"
+    with scenarios {
+  kept_size = each(none, some(20), some(30))
+  at_home(() => {
+    play_and_kill(solutions[0])
+    whole = save_at_home()
+    left = if kept_size is some(size) { copy whole[..size] } else { with_zeros(whole, 0, 158) }
+    expect refusal_of(left).contains(advice)
+
+    remove_file(home_save)
+    expect press(start(), "").contains("turn 0 · par 24 · 0/12 stamped")
+    in_use = run_command("", has_terminal: true).stderr
+    expect in_use.contains("it's in use") and not in_use.contains(advice)
+  })
+}
+
 test "--no-save reads and writes nothing, and can't be given with --save" with scenarios {
   at_home(() => {
     quit(start(), "ddq")
