@@ -2,7 +2,7 @@
 import file_details
 import io
 import system { FakeDisk }
-import ./journal { header_size }
+import ./journal { header, header_size }
 
 with Fs, Disk, FileInfo, FileControl = FakeDisk.new()
 
@@ -146,4 +146,40 @@ test "a save that can only be read ends quietly if nothing changed, and is seale
   if becomes_writable { file_details.chmod(path, 0o644) }
   expect saver.close() is none
   expect opened().records == seen.latest and opens_with_only(0) == not becomes_writable
+}
+
+const advice = "To start a new game, move that file away."
+
+fn refusal(of: Path = path) -> Text? {
+  _ = Saver.open(of) catch trouble { return trouble.message }
+  none
+}
+
+test "whatever a file holds, it opens, or the player is told to move it away" (
+  commands: List<Command>,
+  kept: u8,
+  added: List<u8>,
+) {
+  var journal = Journal.new()
+  for command in commands { journal.add(command) }
+  save = header(journal.records.size) + journal.records
+  io.save(path, save.first_items(kept) + added)
+  if refusal() is some(message) { expect message.ends_with(advice) }
+}
+
+test "so is a player whose save is spoiled during play" {
+  var (saver, game) = Saver.open(path)
+  saver.obey(edit game, :go_to(1))
+  io.save(path, each(copy "hello".bytes, header(5)))
+  expect saver.close() is some(warning) and warning.ends_with(advice)
+}
+
+test "nobody is told to move a file that may be a good save, or a folder" {
+  io.make_folders("folder")
+  _in_use = Saver.open(path)
+  io.save("denied.save", header(0))
+  Fs.denied = ["denied.save"]
+  for message in [refusal(path), refusal("denied.save"), refusal("folder")] {
+    expect message is some(text) and not text.contains(advice)
+  }
 }
