@@ -102,10 +102,14 @@ None.
   read it may share it with each other, but not with one that can write it.
 - A file is refused if it can't be read, isn't a regular file, isn't a save, is damaged or is in
   use. The game doesn't start, standard error names the file and says why, and the exit code is 1.
+- Whenever standard error says that a file is damaged or isn't a save, even as a sitting ends, it
+  adds "To start a new game, move that file away."
 - A save that's cut short or has a gap of zeros is damaged, unless all that's missing is from
   sittings that were killed or lost power, with no proper end since. Then it opens at the last whole
   change before the gap, even if that's one byte long. What follows a gap isn't progress, and may go
   with no warning.
+- The limit is the header, a save's first 38 bytes. A file that has lost any of that, and isn't
+  empty, could be any file. So it's refused, even if it's from a first sitting that was killed.
 - A save holds every change, even those that were undone, and opens by playing them again. One with
   a move that the rooms refuse is damaged, so changing a room or a rule can spoil old saves.
 - If the file is deleted or emptied during play, the next key writes all of it again, and all of it

@@ -71,7 +71,7 @@ fn explaining<T: Owned>(name: Str, work: fn() -> T fails io.Error | Flaw | Confl
   work() catch e {
     reason: Text = match e {
       io.Error(error) => "{error.reason}"
-      Flaw(flaw) => flaw.message
+      Flaw(flaw) => "{flaw.message}. To start a new game, move that file away."
       Conflict(conflict) => conflict.message
     }
 

@@ -10,6 +10,7 @@ import ./solutions { solutions }
 
 const home_save = "/home/clerk/.bag-collector.save"
 const asked = "Quit, and lose your progress?"
+const advice = "To start a new game, move that file away."
 
 fn at_home(scene: fn()) {
   scenarios.run(main.main, autostart: false, settings: ["HOME=/home/clerk"], () => {
@@ -168,7 +169,8 @@ test "a file that isn't a save is refused and left alone, unless it's empty" wit
     write_file("notes.txt", "hello")
     refused = run_command("--save notes.txt")
     expect refused.exit_code == 1 and read_file("notes.txt") == "hello"
-    expect refused.stderr == "bag-collector: can't open notes.txt: it isn't a save of this game\n"
+    expect refused.stderr
+      == "bag-collector: can't open notes.txt: it isn't a save of this game. {advice}\n"
 
     write_file("notes.txt", "")
     expect press(start("--save notes.txt"), "").contains("turn 0 ")
@@ -241,8 +243,6 @@ test "a tiny gap in a killed sitting opens, and one in an earlier sitting doesn'
     expect screen.starts_with(room) and screen.contains(turn)
   })
 }
-
-const advice = "To start a new game, move that file away."
 
 test "a first sitting that has lost its header is refused, with what to do about it"
     with scenarios {
