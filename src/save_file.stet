@@ -96,9 +96,20 @@ fn SaveFile.reopen(edit self, journal: Journal) {
 // Makes the journal that was just stored outlast a power cut. If this fails, the file is left as a
 // kill would leave it.
 pub fn SaveFile.seal(edit self, journal: Journal) {
+  // Whatever fails, this never cuts the file short in place, or removes it.
+  claim never uses files except [
+    files.read,
+    io.open_to_write,
+    io.File.lock,
+    io.File.write_at,
+    io.File.sync,
+    io.sync_parent,
+    io.update,
+  ]
+
   if journal.records.is_empty() { return }
 
-  // This sitting has changed nothing, so it's no failure if the file still can't be written.
+  // A file that's still only open to read has had no change stored in it, so this is no failure.
   if not @can_write {
     @reopen(journal) catch _ { return }
   }
@@ -194,7 +205,7 @@ fn append(path: Path, file: io.File, stored_size: Size, records: [u8]) {
     // follow the new ones, which is damage.
     file.resize(end)
     sync_apart(path) catch _ {
-      // A zero marks the end instead, and has the next write try again.
+      // A zero after the records hides the old ones, and makes the next write try again.
       return file.write_at(end, concat([records, "\x00"]))
     }
   }
