@@ -3,6 +3,7 @@
 // During play the file is written in place, since replacing it would lose its lock. Adding to it
 // doesn't wait for the disk, so keys stay quick, and a disk that can't sync still saves.
 import io
+import unix { FileControl, FileInfo }
 import ./journal { Flaw, Journal, header, header_size, sealed_size_of, title }
 
 pub table Conflict | message: Str {
@@ -105,6 +106,8 @@ pub fn SaveFile.seal(edit self, journal: Journal) {
     io.File.sync,
     io.sync_parent,
     io.update,
+    FileInfo.open_parent,
+    FileControl.check_write_access_in,
   ]
 
   if journal.records.is_empty() { return }
@@ -139,6 +142,8 @@ fn SaveFile.write_seal(self, journal: Journal) {
 
 // Returns false if the file can only be written in place, as when its folder is read-only.
 fn replace_with_sealed_copy(path: Path, journal: Journal) -> Bool {
+  if is_in_read_only_folder(path) { return false }
+
   io.update(path, wait: 0s, contents => {
     found = Journal.read(contents else [])
     if not journal.records.starts_with(found.records) { fail Conflict.not_ours }
@@ -148,6 +153,13 @@ fn replace_with_sealed_copy(path: Path, journal: Journal) -> Bool {
   }
 
   true
+}
+
+// It's better to ask than to try, since the runtime tells the player of a save that's denied.
+fn is_in_read_only_folder(path: Path) -> Bool {
+  :ok(folder) = FileInfo.open_parent(path, :manage) else return false
+  name = path.name() else return false
+  FileControl.check_write_access_in(folder, name.bytes, false) is :failed(:denied)
 }
 
 // Puts back the earlier seal. It writes the records again too, since the system may forget what it

@@ -78,10 +78,15 @@ fn survives_any_ending(game: exec.Command) {
   rival.expect_exit("", 1)
   _ = Exec.signal(killed.child, :kill, false)
 
+  left_by_kill = io.stat("ending.save") else panic("it wasn't saved")
   var closed = Player.start(game)
   closed.press("", until: "turn 1 ")
   closed.press("d", until: "turn 2 ")
   closed.close_window()
+
+  // If the limits denied the copy, the game would quietly seal the file in place.
+  sealed = io.stat("ending.save") else panic("it's gone")
+  if sealed.is_same_file(left_by_kill) { panic("it wasn't sealed by a new copy") }
 
   var last = Player.start(game)
   last.press("", until: "turn 2 ")
