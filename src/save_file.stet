@@ -37,16 +37,14 @@ const time_to_let_go = 250ms
 // Fails if the file has to be refused. One that only can't be made or written is left to `store`.
 pub fn SaveFile.load(edit self) -> Journal {
   found = @load_once()
-  if @is_as_left() { return found }
+  if (@is_as_left() catch _ { true }) { return found }
 
   // The game that we waited for may have put a sealed copy in the file's place.
   self = SaveFile.new(@path)
   @load_once()
 }
 
-fn SaveFile.is_as_left(self) -> Bool {
-  @seen is not none and @seen == (io.stat(@path) catch _ { none })
-}
+fn SaveFile.is_as_left(self) -> Bool { @seen is not none and @seen == io.stat(@path) }
 
 fn SaveFile.load_once(edit self) -> Journal {
   @can_write = true
@@ -67,8 +65,10 @@ fn SaveFile.load_once(edit self) -> Journal {
 pub fn SaveFile.store(edit self, journal: Journal) {
   if journal.records.is_empty() { return }
 
-  is_as_left = @is_as_left()
-  if is_as_left and @stored_size == journal.records.size { return }
+  // A disk that's too broken to say how the file looks has still taken what was written.
+  has_written_all = @stored_size == journal.records.size
+  is_as_left = @is_as_left() catch e { has_written_all and e.reason is :other }
+  if is_as_left and has_written_all { return }
 
   @seen = none
   if not (is_as_left and @can_write) { @reopen(journal) }

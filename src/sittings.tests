@@ -352,6 +352,20 @@ test "if a sync fails as the game ends, it says so, and the next sitting has eve
   })
 }
 
+test "a disk that can't even be asked about the file as the game ends still has it all"
+    with scenarios {
+  at_home(() => {
+    game = start()
+    _ = press(game, "dd")
+    main_host().edit_disk(disk => { disk.failing_calls = [0, 0, 0] })
+    game.type_text("\x03")
+    expect game.wait_for_exit(1s) == 130 and game.stderr() == at_risk
+
+    main_host().edit_disk(disk => { disk.failing_calls = [] })
+    expect press(start(), "").contains("turn 2 ")
+  })
+}
+
 test "a disk that can never sync keeps every sitting" with scenarios {
   at_home(() => {
     set_disk_fault(:error_after(0))
