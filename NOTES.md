@@ -2,9 +2,9 @@
 
 ## Open questions about the spec
 Rule 15 clashes with the rest in two corners. In both, we keep the player's moves. Is that right?
-- A save that can't be replaced, as in a read-only folder, can only be mended in place after a failed
-  sync. Some file systems need it cut first, which could break rule 14, so it's only written again.
-  There, a later power cut could still leave it damaged.
+- A save that can't be replaced, as in a read-only folder, can only be mended in place after a
+  failed sync. Some file systems need it cut first, which could break rule 14, so it's only written
+  again. There, a later power cut could still leave it damaged.
 - Play after a gap is saved even if the disk can't sync the cut at that gap. If the power then fails
   again, old bytes could come back in the next sector, and the save would be refused as damaged. The
   only other choice is to show NOT SAVED until the disk syncs.
