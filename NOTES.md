@@ -1,14 +1,5 @@
 # Notes
 
-## Open questions about the spec
-Rule 15 clashes with the rest in two corners. In both, we keep the player's moves. Is that right?
-- A save that can't be replaced, as in a read-only folder, can only be mended in place after a
-  failed sync. Some file systems need it cut first, which could break rule 14, so it's only written
-  again. There, a later power cut could still leave it damaged.
-- Play after a gap is saved even if the disk can't sync the cut at that gap. If the power then fails
-  again, old bytes could come back in the next sector, and the save would be refused as damaged. The
-  only other choice is to show NOT SAVED until the disk syncs.
-
 ## Rules that must always hold
 1. No object, bag or label is ever duplicated or lost.
 2. A bag swallows just what its label describes, and the game says which label did it.
@@ -30,7 +21,11 @@ Rule 15 clashes with the rest in two corners. In both, we keep the player's move
 13. B changes no stamp, no best score and no other room.
 14. Ending the game properly never keeps less than killing it would.
 15. No power cut, even after a failed sync, costs me a sitting that ended with no failure, or locks
-    me out of it.
+    me out of it. This has two limits, and in both the game keeps my moves:
+    - A save that can't be replaced, as in a read-only folder, is only written again in place after
+      a failed sync, and never cut first. A later power cut could still leave it damaged.
+    - Play after a gap is saved even if the disk can't sync the cut at that gap. If the power then
+      fails again, old bytes could come back, and the save would be refused as damaged.
 16. Once a sitting has ended with no failure, its save opens whole or is refused and left alone,
     unless it's been emptied.
 
