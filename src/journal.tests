@@ -1,21 +1,15 @@
 import ./game { Attempt, Visit }
 import ./moves { command_of }
+import ./saves { journal_of, sealed, unsealed, with_zeros }
 import ./solutions { solutions }
 
+// Plays the keys, and adds those that are changes to the journal.
 fn play(edit game: Game, edit journal: Journal, keys: Str) {
   for key in keys.chars {
     command = command_of(key, game)
     if game.obey(command) { journal.add(command) }
   }
 }
-
-fn journal_of(keys: Str) -> Journal {
-  var game = Game.new(0), journal = Journal.new()
-  play(edit game, edit journal, keys)
-  journal
-}
-
-fn sealed(journal: Journal) -> List<u8> { header(journal.records.size) + journal.records }
 
 fn without_refusals(visits: [Visit]) -> List<Visit> {
   visits.map(visit => {
@@ -86,9 +80,7 @@ test "a gap doesn't excuse other damage to its own record, or to an earlier one"
 test "a sealed save is refused if it's cut short anywhere, or zeros cover its end" {
   for size in 1..first_save.size {
     expect Journal.read(first_save[..size]) fails Flaw(_)
-    expect Journal.read(first_save[..size] + List.filled(first_save.size - size, u8(0))) fails Flaw(
-      _
-    )
+    expect Journal.read(with_zeros(first_save, size, first_save.size - size)) fails Flaw(_)
   }
 }
 
@@ -111,8 +103,7 @@ test "a write that was interrupted loses only what it hadn't finished" {
 }
 
 test "a gap of zeros ends the records that weren't sealed, and damages those that were" {
-  records = journal_of("dd sa").records
-  body = records[..10] + List.filled(5, u8(0)) + records[15..]
+  body = with_zeros(journal_of("dd sa").records, 10, 5)
   expect Journal.read(header(10) + body) == journal_of("dd")
   expect Journal.read(header(each(15, 25)) + body) fails :damaged
 }
@@ -149,7 +140,7 @@ test "a gap of any length opens, wherever it is in records that weren't sealed" 
   records = journal_of(first_keys).records
   for start in 0..records.size {
     for end in start + 1..=records.size {
-      body = records[..start] + List.filled(end - start, u8(0)) + records[end..]
+      body = with_zeros(records, start, end - start)
       first_lost = start + (records[start..end].find_where(byte => byte != 0) else continue)
       expect Journal.read(header(0) + body).records
         == records[..first_lost - first_lost % record_size]
@@ -194,8 +185,7 @@ test "many sittings give the same rooms, stamps and best finishes as one" (steps
       :tie(choice) => "r{["da", "ws", "sw"][choice % 3]}{solution}"
       :bring_back => "b"
       :stop(is_killed) => {
-        journal =
-          Journal.read(if is_killed { header(0) + journal.records } else { sealed(journal) })
+        journal = Journal.read(if is_killed { unsealed(journal) } else { sealed(journal) })
         game = journal.replay()
         expect game.refusal is none
         ""

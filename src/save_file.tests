@@ -1,21 +1,10 @@
 import file_details
 import system { FakeDisk }
-import ./moves { action_of }
+import ./saves { journal_of, save_of, unsealed }
 
 with Fs, Disk, FileInfo, FileControl = FakeDisk.new()
 
-fn journal_of(keys: Str) -> Journal {
-  var journal = Journal.new()
-  for key in keys.chars { journal.add(:play(action_of(key))) }
-  journal
-}
-
-fn save_of(keys: Str) -> List<u8> {
-  records = journal_of(keys).records
-  header(records.size) + records
-}
-
-fn opened(path: Path = "vault.save") -> SaveFile {
+fn loaded_file(path: Path = "vault.save") -> SaveFile {
   var file = SaveFile.new(path)
   _ = file.load()
   file
@@ -30,7 +19,7 @@ fn SaveFile.close(edit self, journal: Journal) {
 fn found_in(path: Path = "vault.save") -> Journal { Journal.read(io.read(path)) }
 
 test "each store can be loaded, and closing seals it" {
-  var first = opened()
+  var first = loaded_file()
   first.store(journal_of("d"))
   expect found_in() == journal_of("d")
   first.close(journal_of("dd"))
@@ -43,36 +32,36 @@ test "each store can be loaded, and closing seals it" {
 }
 
 test "a file is in use from when it's loaded until it's let go, even while the disk is full" {
-  var first = opened()
-  expect opened() fails Conflict.in_use
+  var first = loaded_file()
+  expect loaded_file() fails Conflict.in_use
   Fs.free_bytes = 0
   for _ in 0..2 {
     expect first.store(journal_of("d")) fails io.Error { reason: :full, .. }
-    expect opened() fails Conflict.in_use
+    expect loaded_file() fails Conflict.in_use
   }
 
   _ = take first
-  _ = opened()
+  _ = loaded_file()
 }
 
 test "a file that's refused stays as it was" {
   contents = each(copy "hello".bytes, copy save_of("dd")[..header_size + 5])
   io.save("vault.save", contents)
-  expect opened() fails Flaw(_)
+  expect loaded_file() fails Flaw(_)
   expect io.read("vault.save") == contents
 }
 
 test "a folder is refused, and so is a file that can't be read" {
   io.make_folders("folder")
-  expect opened("folder") fails io.Error { reason: :is_folder, .. }
+  expect loaded_file("folder") fails io.Error { reason: :is_folder, .. }
   io.save("vault.save", save_of("d"))
   Fs.denied = ["vault.save"]
-  expect opened() fails io.Error { reason: :denied, .. }
+  expect loaded_file() fails io.Error { reason: :denied, .. }
 }
 
 test "wherever the disk fills, the last good save opens, and all is stored once there's room" {
   earlier = each("", "dd")
-  var file = opened()
+  var file = loaded_file()
   file.store(journal_of(earlier))
   Fs.free_bytes = each(0..(if earlier == "" { header_size + 25 } else { 15 }))
   expect file.store(journal_of("dd sa")) fails io.Error { reason: :full, .. }
@@ -85,13 +74,13 @@ test "wherever the disk fills, the last good save opens, and all is stored once 
 
 test "the end of an interrupted write is cut off by the next" {
   io.save("vault.save", save_of("dd") + journal_of("dd ").records[10..13] + List.filled(20, u8(0)))
-  var file = opened()
+  var file = loaded_file()
   file.close(journal_of("dda"))
   expect io.read("vault.save") == save_of("dda")
 }
 
 test "a file that's deleted, emptied or put back to an earlier copy is brought up to date" {
-  var file = opened()
+  var file = loaded_file()
   file.store(journal_of("dd "))
   match each(0..3) {
     0 => io.remove("vault.save")
@@ -102,13 +91,13 @@ test "a file that's deleted, emptied or put back to an earlier copy is brought u
   keys = each("dd ", "dd s")
   file.store(journal_of(keys))
   expect found_in() == journal_of(keys)
-  expect opened() fails Conflict.in_use
+  expect loaded_file() fails Conflict.in_use
 }
 
 test "whatever takes the file's place during play is left alone" {
-  var file = opened()
+  var file = loaded_file()
   file.store(journal_of("dd"))
-  contents = each(copy "hello".bytes, save_of("s"), save_of("ss"), save_of("dd "), save_of("dd sa"))
+  contents = each(copy "hello".bytes, save_of("s"), save_of("sw"), save_of("dd "), save_of("dd sa"))
   Fs.time += 1_000_000_000
   if each(true, false) {
     io.save("vault.save", contents)
@@ -124,7 +113,7 @@ test "whatever takes the file's place during play is left alone" {
 }
 
 test "a save that turns up with its missing folder is left alone, and is free for another game" {
-  var file = opened("gone/vault.save")
+  var file = loaded_file("gone/vault.save")
   expect file.store(journal_of("d")) fails io.Error { reason: :missing, .. }
   expect not io.exists("gone")
 
@@ -133,7 +122,7 @@ test "a save that turns up with its missing folder is left alone, and is free fo
   io.save("gone/vault.save", contents)
   expect file.store(journal_of("dd")) fails Conflict.not_ours
   expect io.read("gone/vault.save") == contents
-  _ = opened("gone/vault.save")
+  _ = loaded_file("gone/vault.save")
 }
 
 test "a save that can't be written still loads, and is stored once it can be" {
@@ -145,14 +134,14 @@ test "a save that can't be written still loads, and is stored once it can be" {
   expect file.store(journal_of("dd")) fails io.Error { reason: :denied, .. }
 
   file_details.chmod("vault.save", 0o644)
-  expect opened() fails Conflict.in_use
+  expect loaded_file() fails Conflict.in_use
   file.store(journal_of("dd"))
   expect found_in() == journal_of("dd")
 }
 
 test "if the last sync fails, the save is left as a kill would leave it" {
   io.save("vault.save", save_of("d"))
-  var file = opened()
+  var file = loaded_file()
   Fs.failing_syncs = 1
   expect file.close(journal_of("dd")) fails io.Error { .. }
   expect io.read("vault.save") == header(5) + journal_of("dd").records
@@ -162,12 +151,12 @@ test "a save in a folder that can't be written is sealed in place, even after a 
   io.make_folders("folder")
   io.save("folder/vault.save", save_of("d"))
   file_details.chmod("folder", 0o555)
-  var file = opened("folder/vault.save")
+  var file = loaded_file("folder/vault.save")
   Fs.failing_syncs = 1
   expect file.close(journal_of("dd")) fails io.Error { .. }
   file.let_go()
 
-  file = opened("folder/vault.save")
+  file = loaded_file("folder/vault.save")
   file.close(journal_of("dd "))
   expect io.read("folder/vault.save") == save_of("dd ")
   Disk.restart(each(0..10))
@@ -175,8 +164,8 @@ test "a save in a folder that can't be written is sealed in place, even after a 
 }
 
 test "a sealed copy doesn't replace what has taken the file's place" {
-  io.save("vault.save", header(0) + journal_of("d").records)
-  var file = opened()
+  io.save("vault.save", unsealed(journal_of("d")))
+  var file = loaded_file()
   file.store(journal_of("dd"))
   contents = each(copy "hello".bytes, save_of("s"), save_of("dd "))
   io.save("vault.save", contents)
@@ -185,9 +174,9 @@ test "a sealed copy doesn't replace what has taken the file's place" {
 }
 
 test "a power cut during a sitting leaves a save that opens, with all of the earlier sittings" {
-  var file = opened()
+  var file = loaded_file()
   file.close(journal_of("dd"))
-  file = opened()
+  file = loaded_file()
   for keys in ["dd ", "dd s", "dd sa"] { file.store(journal_of(keys)) }
   is_closed = each(false, true)
   if is_closed { file.close(journal_of("dd sa")) }
@@ -197,7 +186,7 @@ test "a power cut during a sitting leaves a save that opens, with all of the ear
 
 test "a power cut doesn't bring back what followed an earlier one's gap" {
   io.save("vault.save", save_of("dd") + List.filled(5, u8(0)) + journal_of("dd sa").records[15..])
-  var file = opened()
+  var file = loaded_file()
   file.store(journal_of("dda"))
   Disk.restart(each(0..20))
   expect found_in().records.starts_with(journal_of("dd").records)
@@ -205,7 +194,7 @@ test "a power cut doesn't bring back what followed an earlier one's gap" {
 
 test "nor if the disk can't sync, and then the save is sealed once it can" {
   io.save("vault.save", save_of("dd") + List.filled(5, u8(0)) + journal_of("dd sase").records[15..])
-  var file = opened()
+  var file = loaded_file()
   Fs.syncs_before_failure = 0
   for keys in ["dda", "ddas"] {
     file.store(journal_of(keys))

@@ -3,6 +3,7 @@ import file_details
 import io
 import system { FakeDisk }
 import ./journal { header, header_size }
+import ./saves { advice, sealed }
 
 with Fs, Disk, FileInfo, FileControl = FakeDisk.new()
 
@@ -29,13 +30,14 @@ type Ending =
   | disk_fills
   | power_fails(Calls, seed: u8)
 
-data Sitting { length: Length, ending: Ending }
-type Sittings = List<Sitting> where it.size <= 6
+// How long a sitting will be, and how it will end.
+data SittingPlan { length: Length, ending: Ending }
+type SittingPlans = List<SittingPlan> where it.size <= 6
 
 // What the player has seen, as the changes that lead to it.
 data Seen { sittings: Size = 0, latest: List<u8> = [], at_last_good_end: List<u8> = [] }
 
-fn opened() -> Journal { Saver.open(path).0.journal }
+fn journal_on_opening() -> Journal { Saver.open(path).0.journal }
 
 // Whether the save would open if it were cut off after this size of records.
 fn opens_with_only(size: Size) -> Bool {
@@ -43,7 +45,7 @@ fn opens_with_only(size: Size) -> Bool {
   true
 }
 
-fn Seen.play(edit self, sitting: Sitting) {
+fn Seen.play(edit self, sitting: SittingPlan) {
   var (saver, game) = Saver.open(path)
   @sittings += 1
 
@@ -77,13 +79,13 @@ fn Seen.play(edit self, sitting: Sitting) {
 fn Seen.cut_power(edit self, seed: Int) {
   Disk.restart(seed)
   if @at_last_good_end.is_empty() {
-    _ = opened() catch _ {
+    _ = journal_on_opening() catch _ {
       io.remove(path)  // It has lost its header.
       Journal.new()
     }
   }
 
-  kept = opened().records
+  kept = journal_on_opening().records
   expect kept.starts_with(@at_last_good_end)
   @latest = kept
   @expect_good_ends_sealed()
@@ -93,16 +95,16 @@ fn Seen.expect_good_ends_sealed(self) {
   if not @at_last_good_end.is_empty() { expect not opens_with_only(@at_last_good_end.size - 1) }
 }
 
-test "however a sitting ends, the next has all that it showed" (sittings: Sittings) {
+test "however a sitting ends, the next has all that it showed" (sittings: SittingPlans) {
   var seen = Seen {}
   for sitting in sittings {
     seen.play(sitting)
-    expect opened().records == seen.latest
+    expect journal_on_opening().records == seen.latest
   }
 }
 
 test "a save may lose just what has been played since an ending with no failure" (
-  sittings: Sittings,
+  sittings: SittingPlans,
 ) {
   var seen = Seen {}
   for sitting in sittings.filter(it => it.ending is not :power_fails(_, _)) {
@@ -113,7 +115,7 @@ test "a save may lose just what has been played since an ending with no failure"
 }
 
 // The power may also fail after a sitting, in the way that its seed chooses.
-type Evenings = List<(Sitting, u8?)> where it.size <= 6
+type Evenings = List<(SittingPlan, u8?)> where it.size <= 6
 
 test "no power cut costs a sitting that ended with no failure" (evenings: Evenings, last_seed: u8) {
   var seen = Seen {}
@@ -130,28 +132,26 @@ type Outages = List<(u8, u8)> where it.size <= 8
 
 test "nor do many power cuts in a row, each in the middle of a sitting" (outages: Outages) {
   var seen = Seen {}
-  seen.play(Sitting { length: :brief, ending: :quit })
+  seen.play(SittingPlan { length: :brief, ending: :quit })
   for (length, seed) in outages {
-    seen.play(Sitting { length: if length % 3 == 0 { :long } else { :brief }, ending: :kill })
+    seen.play(SittingPlan { length: if length % 3 == 0 { :long } else { :brief }, ending: :kill })
     seen.cut_power(seed)
   }
 }
 
 test "a save that can only be read ends quietly if nothing changed, and is sealed if it can be" {
   var seen = Seen {}
-  seen.play(Sitting { length: :brief, ending: :kill })
+  seen.play(SittingPlan { length: :brief, ending: :kill })
   file_details.chmod(path, 0o444)
   var (saver, _) = Saver.open(path)
   becomes_writable = each(false, true)
   if becomes_writable { file_details.chmod(path, 0o644) }
   expect saver.close() is none
-  expect opened().records == seen.latest and opens_with_only(0) == not becomes_writable
+  expect journal_on_opening().records == seen.latest and opens_with_only(0) == not becomes_writable
 }
 
-const advice = "To start a new game, move that file away."
-
-fn refusal(of: Path = path) -> Text? {
-  _ = Saver.open(of) catch trouble { return trouble.message }
+fn trouble_opening(file: Path) -> Text? {
+  _ = Saver.open(file) catch trouble { return trouble.message }
   none
 }
 
@@ -162,9 +162,9 @@ test "whatever a file holds, it opens, or the player is told to move it away" (
 ) {
   var journal = Journal.new()
   for command in commands { journal.add(command) }
-  save = header(journal.records.size) + journal.records
+  save = sealed(journal)
   io.save(path, save.first_items(kept) + added)
-  if refusal() is some(message) { expect message.ends_with(advice) }
+  if trouble_opening(path) is some(message) { expect message.ends_with(advice) }
 }
 
 test "so is a player whose save is spoiled during play" {
@@ -179,7 +179,8 @@ test "nobody is told to move a file that may be a good save, or a folder" {
   _in_use = Saver.open(path)
   io.save("denied.save", header(0))
   Fs.denied = ["denied.save"]
-  for message in [refusal(path), refusal("denied.save"), refusal("folder")] {
-    expect message is some(text) and not text.contains(advice)
+  files: List<Path> = [path, "denied.save", "folder"]
+  for file in files {
+    expect trouble_opening(file) is some(text) and not text.contains(advice)
   }
 }

@@ -6,11 +6,11 @@ import server/scenarios {
 }
 import unix
 import ./main
+import ./saves { advice, with_zeros }
 import ./solutions { solutions }
 
 const home_save = "/home/clerk/.bag-collector.save"
 const asked = "Quit, and lose your progress?"
-const advice = "To start a new game, move that file away."
 
 fn at_home(scene: fn()) {
   scenarios.run(main.main, autostart: false, settings: ["HOME=/home/clerk"], () => {
@@ -193,10 +193,6 @@ test "a damaged save is refused and left alone, and deleting it starts afresh" w
 }
 
 fn save_at_home() -> List<u8> { read_file_bytes(home_save) else panic("it wasn't saved") }
-
-fn with_zeros(save: [u8], at: Size, count: Size) -> List<u8> {
-  save[..at] + List.filled(count, u8(0)) + save[at + count..]
-}
 
 fn play_and_kill(keys: Str) {
   game = start()
