@@ -12,6 +12,9 @@ import ./solutions { solutions }
 const home_save = "/home/clerk/.bag-collector.save"
 const asked = "Quit, and lose your progress?"
 
+const at_risk = "bag-collector: this sitting may not survive a power cut: "
+  + "{home_save}: the system reported an error\n"
+
 fn at_home(scene: fn()) {
   scenarios.run(main.main, autostart: false, settings: ["HOME=/home/clerk"], () => {
     write_file("/home/clerk/.profile", "")
@@ -41,6 +44,23 @@ fn start(arguments: Str = "") -> HostProcess {
 fn quit(game: HostProcess, keys: Str = "q") {
   game.type_text(keys)
   expect game.wait_for_exit(1s) == 0
+}
+
+fn save_at_home() -> List<u8> { read_file_bytes(home_save) else panic("it wasn't saved") }
+
+fn play_and_kill(keys: Str) {
+  game = start()
+  _ = press(game, keys)
+  game.signal(:kill)
+  expect game.wait_for_exit(1s) is not none
+}
+
+// Puts these contents in the save's place, and returns what the game says as it refuses them.
+fn refusal_of(contents: [u8]) -> Text {
+  write_file(home_save, contents)
+  refused = run_command("", has_terminal: true)
+  expect refused.exit_code == 1 and save_at_home() == contents
+  refused.stderr
 }
 
 test "Q quits at once, and the next sitting has the room, its ledger and its undo" with scenarios {
@@ -150,10 +170,7 @@ test "of several games that start together, just one gets the file" with scenari
 test "a game that starts while another is ending has the file that the other leaves"
     with scenarios {
   at_home(() => {
-    first = start()
-    _ = press(first, "d")
-    first.signal(:kill)
-
+    play_and_kill("d")
     second = start()
     set_disk_fault(:slow(50ms))
     second.type_text("dq")
@@ -181,32 +198,12 @@ test "a file that isn't a save is refused and left alone, unless it's empty" wit
 test "a damaged save is refused and left alone, and deleting it starts afresh" with scenarios {
   at_home(() => {
     quit(start(), "dd q")
-    whole = read_file_bytes(home_save) else panic("it wasn't saved")
-    write_file(home_save, whole[..whole.size - 5])
-    refused = run_command("")
-    expect refused.exit_code == 1 and refused.stderr.contains("{home_save}: it's damaged")
-    expect read_file_bytes(home_save) == whole[..whole.size - 5]
+    whole = save_at_home()
+    expect refusal_of(whole[..whole.size - 5]).contains("{home_save}: it's damaged")
 
     remove_file(home_save)
     expect press(start(), "").contains("turn 0 ")
   })
-}
-
-fn save_at_home() -> List<u8> { read_file_bytes(home_save) else panic("it wasn't saved") }
-
-fn play_and_kill(keys: Str) {
-  game = start()
-  _ = press(game, keys)
-  game.signal(:kill)
-  expect game.wait_for_exit(1s) is not none
-}
-
-// Puts these contents in the save's place, and returns what the game says as it refuses them.
-fn refusal_of(contents: [u8]) -> Text {
-  write_file(home_save, contents)
-  refused = run_command("", has_terminal: true)
-  expect refused.exit_code == 1 and read_file_bytes(home_save) == contents
-  refused.stderr
 }
 
 test "a proper end counts even if its sitting changed nothing" with scenarios {
@@ -259,13 +256,13 @@ test "a first sitting that has lost its header is refused, with what to do about
 test "--no-save reads and writes nothing, and can't be given with --save" with scenarios {
   at_home(() => {
     quit(start(), "ddq")
-    saved = read_file_bytes(home_save)
+    saved = save_at_home()
     game = start("--no-save")
     expect press(game, "").contains("turn 0 ")
     expect press(game, "s").contains("turn 1 · par 24 · 0/12 stamped")
     expect press(game, "q").contains(asked)
     quit(game, "y")
-    expect read_file_bytes(home_save) == saved
+    expect save_at_home() == saved
 
     expect press(start(), "").contains("turn 2 ")
     expect run_command("--no-save --save other").exit_code == 2 and read_file("other") is none
@@ -329,8 +326,6 @@ test "a game that ends unsaved says why, exits as usual, and leaves the last goo
     expect press(start(), "").contains("turn 1 ")
   })
 }
-
-const at_risk = "bag-collector: this sitting may not survive a power cut: {home_save}: the system reported an error\n"
 
 test "if a sync fails as the game ends, it says so, and the next sitting has everything"
     with scenarios {
@@ -456,10 +451,7 @@ test "whatever but the power fails as a sitting ends, the next has all that the 
     with scenarios {
   was_killed = each(false, true)
   at_home(() => {
-    first = start()
-    _ = press(first, "d")
-    if was_killed { first.signal(:kill) } else { quit(first) }
-
+    if was_killed { play_and_kill("d") } else { quit(start(), "dq") }
     game = start()
     shown = press(game, "d ")
     simulate(except: [:power_loss], () => {

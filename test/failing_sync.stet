@@ -21,7 +21,7 @@ fn main() {
     )
     player.press("", until: "turn {turn - 1} ")
     player.press("d", until: "turn {turn} · par 24 · 0/12 stamped")
-    said = player.last_words("q").filter(line => not is_for_developers(line))
+    said = player.last_words("q", 0).filter(line => not is_for_developers(line))
     if said != [warning] { panic("it said {said}") }
     io.open_to_write(".bag-collector.save").add([0, 0, 0])
   }

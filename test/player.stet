@@ -34,25 +34,28 @@ pub fn Player.press(edit self, keys: Str, until: Str) {
   }
 }
 
-pub fn Player.expect_exit(take self, keys: Str, exit_code: Int) {
+pub fn Player.expect_exit(take self, keys: Str, exit_code: Int) { _ = @end(keys, exit_code) }
+
+// Also returns the lines that the program prints after leaving the screen.
+pub fn Player.last_words(take self, keys: Str, exit_code: Int) -> List<Text> {
+  output = @end(keys, exit_code)
+  (_, some(printed)) = output.cut_bytes("\x1b[?1049l") else panic("it didn't leave the screen")
+  printed.utf8_lossy().lines().map(line => "{line}")
+}
+
+// Types keys that end the program with this code, and returns the rest of its output.
+fn Player.end(take self, keys: Str, exit_code: Int) -> List<u8> {
   terminal = Exec.stream(@child, :input) else panic("it has no terminal")
   terminal.add(keys.bytes)
 
   // Read to the end, since it can't end while the terminal's buffer is full.
-  while tasks.limit_waits(10s, () => terminal.next()) is not none {}
+  var output = List<u8>()
+  while tasks.limit_waits(10s, () => terminal.next()) is some(more) { output.extend(more) }
   if not (exec.wait_for_end(@child) is :exited(code) and code == exit_code) {
     panic("it didn't exit with {exit_code}")
   }
-}
 
-// Types keys that end the program, and returns the lines that it prints after leaving the screen.
-pub fn Player.last_words(take self, keys: Str) -> List<Text> {
-  terminal = Exec.stream(@child, :input) else panic("it has no terminal")
-  terminal.add(keys.bytes)
-  var output = List<u8>()
-  while tasks.limit_waits(10s, () => terminal.next()) is some(more) { output.extend(more) }
-  (_, some(printed)) = output.cut_bytes("\x1b[?1049l") else panic("it didn't leave the screen")
-  printed.utf8_lossy().lines().map(line => "{line}")
+  output
 }
 
 pub fn Player.close_window(take self) {
