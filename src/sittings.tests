@@ -140,6 +140,35 @@ test "only the news of a refused move is forgotten" with scenarios {
   })
 }
 
+test "a sitting that changes nothing leaves an empty save" with scenarios {
+  at_home(() => {
+    game = start()
+    _ = press(game, "ab?\x1b")
+    quit(game)
+    expect game.stderr() == "" and save_at_home().is_empty()
+  })
+}
+
+test "choosing the same room in the register clears a refusal, and isn't a change" with scenarios {
+  at_home(() => {
+    game = start()
+    expect press(game, "dd d").contains("That's a wall.") and save_at_home().size == 53
+    screen = press(game, "m\r")
+    expect screen.starts_with("1. Red Things") and screen.contains("turn 3 ")
+    expect screen.contains("You lift bag A") and not screen.contains("That's a wall.")
+    expect save_at_home().size == 53
+  })
+}
+
+test "Alt-D is Esc and then D, so it withdraws the question and walks" with scenarios {
+  at_home(() => {
+    game = start("--no-save")
+    expect press(game, "dq").contains(asked)
+    screen = press(game, "\x1bd")
+    expect not screen.contains(asked) and screen.contains("turn 2 ")
+  })
+}
+
 test "a running game's file is in use, and a killed game's isn't" with scenarios {
   keys = each("", "d")
   at_home(() => {
@@ -250,6 +279,17 @@ test "a first sitting that has lost its header is refused, with what to do about
     expect press(start(), "").contains("turn 0 · par 24 · 0/12 stamped")
     in_use = run_command("", has_terminal: true).stderr
     expect in_use.contains("it's in use") and not in_use.contains(advice)
+  })
+}
+
+test "a killed first sitting opens with just its header, and not with a byte less" with scenarios {
+  at_home(() => {
+    play_and_kill(solutions[0])
+    whole = save_at_home()
+    expect refusal_of(whole[..37]).contains("damaged")
+
+    write_file(home_save, whole[..38])
+    expect press(start(), "").contains("turn 0 · par 24 · 0/12 stamped")
   })
 }
 

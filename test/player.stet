@@ -58,6 +58,11 @@ fn Player.end(take self, keys: Str, exit_code: Int) -> List<u8> {
   output
 }
 
+pub fn Player.kill(take self) {
+  _ = Exec.signal(@child, :kill, false)
+  _ = exec.wait_for_end(@child)
+}
+
 pub fn Player.close_window(take self) {
   Net.close(Exec.stream(@child, :input) else panic("it has no terminal"))
   if tasks.limit_waits(10s, () => exec.wait_for_end(@child)) is :timed_out {
