@@ -42,7 +42,8 @@ pub fn page_text(screen: Str) -> Text {
   unwrapped(lines[1..lines.size - 2].join(" ").replace("│", "").replace("┃", ""))
 }
 
-fn unwrapped(text: Str) -> Text { text.words().list().join(" ") }
+// Returns the text on one line, with single spaces between its words.
+pub fn unwrapped(text: Str) -> Text { text.words().list().join(" ") }
 
 pub fn Picture.of(vault: Vault) -> Picture {
   model = Model.of(vault)

@@ -7,10 +7,11 @@ import server/scenarios {
 import unix
 import ./main
 import ./saves { advice, with_zeros }
+import ./screen { unwrapped }
 import ./solutions { solutions }
+import ./window { asked }
 
 const home_save = "/home/clerk/.bag-collector.save"
-const asked = "Quit, and lose your progress?"
 
 const at_risk = "bag-collector: this sitting may not survive a power cut: "
   + "{home_save}: the system reported an error\n"
@@ -507,7 +508,7 @@ test "whatever but the power fails as a sitting ends, the next has all that the 
 
 test "--help says that the game saves, where, and how to start afresh" with scenarios {
   at_home(() => {
-    help = run_command("--help").stdout.words().list().join(" ")
+    help = unwrapped(run_command("--help").stdout)
     expect help.contains("saves by itself, to .bag-collector.save in your home folder")
     expect help.contains("To start afresh, quit and delete that file.")
   })

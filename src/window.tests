@@ -1,0 +1,34 @@
+// Runs the view with no terminal. Saving is off here, and sittings.tests has it on.
+import extra/term_ui as ui
+import extra/tui { Frame }
+import ./game { Game, Visit }
+import ./saver { Saver }
+import ./view
+
+pub const asked = "Quit, and lose your progress? Y quits, and any other key stays."
+pub const way_on = "Press Enter for the next room."
+
+pub data Window { game: Game, session: ui.Session }
+
+pub fn Window.new(room: Size = 0, size: (Int, Int) = (80, 24)) -> Window {
+  Window { game: Game.new(room), session: ui.Session.new(size) }
+}
+
+// Types the keys, and returns the screen.
+pub fn Window.render(edit self, keys: Str) -> Frame {
+  @session.send_keys(keys)
+  var saver = Saver.off()
+  @session.render((edit provider) => with ui.View = edit provider {
+    view.show(edit @game, edit saver)
+  })
+}
+
+// Types the keys, and returns the text on the screen.
+pub fn Window.press(edit self, keys: Str) -> Text { @render(keys).text() }
+
+pub fn Window.has_quit(self) -> Bool { @session.has_quit() }
+
+pub fn Window.visit(self) -> read Visit { @game.visit() }
+
+// All that the program keeps from one key to the next, apart from what its widgets do.
+pub fn Window.state(self) -> Game { @game }
