@@ -1,5 +1,6 @@
 import ./game { Attempt, Visit }
 import ./moves { command_of }
+import ./random_play { Step }
 import ./saves { journal_of, sealed, unsealed, with_zeros }
 import ./solutions { solutions }
 
@@ -9,12 +10,6 @@ fn play(edit game: Game, edit journal: Journal, keys: Str) {
     command = command_of(key, game)
     if game.obey(command) { journal.add(command) }
   }
-}
-
-fn without_refusals(visits: [Visit]) -> List<Visit> {
-  visits.map(visit => {
-    Visit { ..visit, given_up: visit.given_up.map(it => Attempt { ..it, refusal: none }) }
-  })
 }
 
 // A save in the first version of the format, with every kind of command.
@@ -162,39 +157,34 @@ test "any bytes after a header are refused, or open a game" (body: List<u8>, sea
   _ = journal.replay() catch _ { return }
 }
 
-type Step =
-  | press(u8)
-  | rewind(u8)
-  | follow(u8)
-  | solve
-  | tie(u8)
-  | bring_back
-  | stop(is_killed: Bool)
+// How the game may be stopped after a step, to be started again.
+type Stop = quit | kill
 
-type Steps = List<Step> where it.size <= 40
+type StepsWithStops = List<(Step, Stop?)> where it.size <= 40
 
-test "many sittings give the same rooms, stamps and best finishes as one" (steps: Steps) {
+test "many sittings give the same rooms, stamps and best finishes as one" (steps: StepsWithStops) {
   var unbroken = Game.new(0), game = Game.new(0), journal = Journal.new()
-  for step in steps + [:stop(false)] {
-    solution = solutions[game.room_index]
-    keys: Text = match step {
-      :press(choice) => "{"wasd xeurnpb".char_list()[choice % 12]}"
-      :rewind(count) => "u".repeat(count % 50)
-      :follow(count) => "r{solution.first_bytes(count % solution.size)}"
-      :solve => "r{solution}"
-      :tie(choice) => "r{["da", "ws", "sw"][choice % 3]}{solution}"
-      :bring_back => "b"
-      :stop(is_killed) => {
-        journal = Journal.read(if is_killed { unsealed(journal) } else { sealed(journal) })
-        game = journal.replay()
-        expect game.refusal is none
-        ""
-      }
-    }
-
+  for at, (step, stop) in steps {
+    keys = step.keys(game.room_index)
     play(edit game, edit journal, keys)
     for key in keys.chars { _ = unbroken.obey(command_of(key, unbroken)) }
-    expect game.room_index == unbroken.room_index
-    expect without_refusals(game.visits) == without_refusals(unbroken.visits)
+    expect_same_progress(game, unbroken)
+    if stop is none and at + 1 < steps.size { continue }
+
+    journal = Journal.read(if stop == :kill { unsealed(journal) } else { sealed(journal) })
+    game = journal.replay()
+    expect game.refusal is none
+    expect_same_progress(game, unbroken)
   }
+}
+
+fn expect_same_progress(a: Game, b: Game) {
+  expect a.room_index == b.room_index
+  expect without_refusals(a.visits) == without_refusals(b.visits)
+}
+
+fn without_refusals(visits: [Visit]) -> List<Visit> {
+  visits.map(visit => {
+    Visit { ..visit, given_up: visit.given_up.map(it => Attempt { ..it, refusal: none }) }
+  })
 }

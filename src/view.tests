@@ -2,6 +2,7 @@ import ./game { Attempt, Visit }
 import ./model { Model }
 import ./moves { action_of }
 import ./plan { Spot }
+import ./random_play { Detour, Step }
 import ./screen { Picture, caption, orders, page_text, unwrapped }
 import ./solutions { solutions }
 import ./window { Window, asked, way_on }
@@ -106,16 +107,13 @@ test "each room keeps its own restarts, and a score counts only the turns since 
 }
 
 test "U goes back through every screen of a room, whatever turns and restarts led there" (
-  room: u8,
-  followed: u8,
-  strays: List<u8>,
+  detour: Detour,
 ) {
-  at = room % rooms.size
-  opening = solutions[at].char_list().first_items(followed % (rooms[at].par + 1))
-  keys = opening + strays.first_items(40).map(stray => "wasd xerr".char_list()[stray % 9])
+  at = detour.room()
+  keys = detour.opening() + detour.strays(among: "wasd xerr")
   var window = Window(at), earlier = List<(Size, Picture)>()
   var now = (window.visit().turns.size, Picture.read(window.press("")))
-  for key in keys {
+  for key in keys.chars {
     picture = Picture.read(window.press("{key}"))
     if window.visit().turns.size != now.0 { earlier.push(now) }
     now = (window.visit().turns.size, picture)
@@ -378,16 +376,12 @@ test "a paste doesn't answer the question" {
   expect not window.has_quit()
 }
 
-test "random play cuts nothing off the screen, and can all be undone" (
-  room: u8,
-  followed: u8,
-  strays: List<u8>,
-) {
-  at = room % rooms.size
+test "random play cuts nothing off the screen, and can all be undone" (detour: Detour) {
+  at = detour.room()
   var window = Window(at)
-  _ = window.press(solutions[at].first_bytes(followed % rooms[at].par))
-  for stray in strays.first_items(40) {
-    expect not window.press("{"wasd xe".char_list()[stray % 7]}").contains("…")
+  _ = window.press(detour.opening())
+  for key in detour.strays(among: "wasd xe").chars {
+    expect not window.press("{key}").contains("…")
   }
 
   while not window.visit().turns.is_empty() { window.game.undo() }
@@ -440,16 +434,11 @@ test "the screen shows all that's in the room, at every step of its solution" {
   if at == 11 { expect_true_screens(edit window, "r{long_way}d") }
 }
 
-test "the screen shows all that's in the room, wherever the player strays" (
-  room: u8,
-  followed: u8,
-  strays: List<u8>,
-) {
-  at = room % rooms.size
+test "the screen shows all that's in the room, wherever the player strays" (detour: Detour) {
+  at = detour.room()
   var window = Window(at)
-  _ = window.press(solutions[at].first_bytes(followed % rooms[at].par))
-  keys = strays.first_items(40).map(stray => "{"wasd xeu".char_list()[stray % 8]}")
-  expect_true_screens(edit window, keys.join(""))
+  _ = window.press(detour.opening())
+  expect_true_screens(edit window, detour.strays(among: "wasd xeu"))
 }
 
 test "the ledger gives every event of a room's solution, in order and by its turn" {
@@ -526,7 +515,7 @@ data State { model: Model, moves: Text = "" }
 
 // A plainer sitting, which keeps every state that each room has been through in one list. A restart
 // is just one more state, and B restarts and types the best finish's moves again.
-data Sitting {
+data PlainGame {
   histories: List<List<State>>,
   bests: List<Text?>,
   at: Int = 0,
@@ -534,18 +523,18 @@ data Sitting {
   choice: Int = 0,
 }
 
-fn Sitting.new() -> Sitting {
-  Sitting {
+fn PlainGame.new() -> PlainGame {
+  PlainGame {
     histories: rooms.map(room => [State { model: Model.of(room.start) }]),
     bests: rooms.map(_ => none),
   }
 }
 
-fn Sitting.latest(self, room: Int) -> read State {
+fn PlainGame.latest(self, room: Int) -> read State {
   @histories[room].last() else panic("a room's start is never undone")
 }
 
-fn Sitting.press(edit self, key: Char) {
+fn PlainGame.press(edit self, key: Char) {
   if key is 'l' | '?' | 'm' {
     (@page, @choice) = (if @page == key { none } else { key }, @at)
     return
@@ -585,67 +574,59 @@ fn Sitting.press(edit self, key: Char) {
   }
 }
 
-fn Sitting.heading(self) -> Text {
+fn PlainGame.heading(self) -> Text {
   best = if @bests[@at] is some(moves) { "best {moves.size} · " } else { "" }
   "{@at + 1}. {rooms[@at].title} turn {@latest(@at).moves.size} · {best}"
     + "par {rooms[@at].par} · {@bests.count(it => it is not none)}/12 stamped"
 }
 
-fn Sitting.has_something_to_lose(self) -> Bool {
+fn PlainGame.has_something_to_lose(self) -> Bool {
   @histories.any(history => history.size > 1) or @bests.any(best => best is not none)
 }
 
 // Once every room is stamped, the ending takes the place of the way on.
-fn Sitting.can_move_on(self) -> Bool { @latest(@at).model.is_finished() and @bests.has(none) }
+fn PlainGame.can_move_on(self) -> Bool { @latest(@at).model.is_finished() and @bests.has(none) }
 
-// Random keys would never finish a room, so some steps play all or part of its solution.
-type Step =
-  | stray(u8)
-  | command(u8)
-  | rewind(u8)
-  | follow(u8)
-  | solve(dawdles: Bool)
-  | tie(u8)
-  | bring_back
-  | glance(at_ledger: Bool)
-  | choose(ups: u8, downs: u8, goes: Bool)
+// What may follow a step, with keys that only the screen understands.
+type Aside = enter | glance(at_ledger: Bool) | choose(ups: u8, downs: u8, goes: Bool)
 
-type Steps = List<Step> where it.size <= 30
-
-test "any keys, in any rooms, agree with a plainer sitting" (steps: Steps, uses_capitals: Bool) {
-  var window = Window(), sitting = Sitting.new()
-  for step in steps {
-    solution = solutions[sitting.at]
-    keys: Text = match step {
-      :stray(choice) => "{"wasd xe".char_list()[choice % 7]}"
-      :command(choice) => "{"unpr\r".char_list()[choice % 5]}"
-      :rewind(count) => "u".repeat(count % 50)
-      :follow(count) => "r{solution.first_bytes(count % solution.size)}"
-      :solve(dawdles) => "r{if dawdles { there_and_back(solution) } else { "" }}{solution}"
-      :tie(choice) => "r{["da", "ws", "sw"][choice % 3]}{solution}"
-      :bring_back => "b"
-      :glance(at_ledger) => if at_ledger { "ldurben\rl" } else { "?a xbp?" }
-      :choose(ups, downs, goes) => {
-        "m{"w".repeat(ups % 14)}dubn{"s".repeat(downs % 14)}{if goes { "\r" } else { "m" }}"
-      }
+fn Aside.keys(self) -> Text {
+  match self {
+    :enter => "\r"
+    :glance(at_ledger) => if at_ledger { "ldurben\rl" } else { "?a xbp?" }
+    :choose(ups, downs, goes) => {
+      "m{"w".repeat(ups % 14)}dubn{"s".repeat(downs % 14)}{if goes { "\r" } else { "m" }}"
     }
-
-    screen = window.press(if uses_capitals { keys.upper_ascii() } else { keys })
-    for key in keys.chars { sitting.press(key) }
-    expect unwrapped(screen.lines()[0]) == sitting.heading()
-    expect screen.contains("Press Enter") == sitting.can_move_on()
-    for at, visit in window.game.visits { expect sitting.latest(at).model.agrees_with(visit.vault) }
-
-    // Finishes that tie can end on the same board, so this compares the way there too.
-    history = sitting.histories[sitting.at].last_items(window.visit().turns.size + 1)
-    for at, turn in window.visit().turns { expect history[at].model.agrees_with(turn.before) }
   }
-
-  expect window.press("q").contains(asked) == sitting.has_something_to_lose()
-  expect window.has_quit() == not sitting.has_something_to_lose()
 }
 
-// Every solution starts by walking north or east.
-fn there_and_back(solution: Str) -> Str {
-  if solution.starts_with("w") { "ws" } else { "da" }
+// Types the keys into both, and compares them.
+fn press_in_both(edit window: Window, edit plain: PlainGame, keys: Str, uses_capitals: Bool) {
+  screen = window.press(if uses_capitals { keys.upper_ascii() } else { keys })
+  for key in keys.chars { plain.press(key) }
+  expect unwrapped(screen.lines()[0]) == plain.heading()
+  expect screen.contains("Press Enter") == plain.can_move_on()
+  for at, visit in window.game.visits { expect plain.latest(at).model.agrees_with(visit.vault) }
+
+  // Finishes that tie can end on the same board, so this compares the way there too.
+  history = plain.histories[plain.at].last_items(window.visit().turns.size + 1)
+  for at, turn in window.visit().turns { expect history[at].model.agrees_with(turn.before) }
+}
+
+type StepsWithAsides = List<(Step, Aside?)> where it.size <= 30
+
+test "any keys, in any rooms, agree with a plainer sitting" (
+  steps: StepsWithAsides,
+  uses_capitals: Bool,
+) {
+  var window = Window(), plain = PlainGame.new()
+  for (step, aside) in steps {
+    press_in_both(edit window, edit plain, step.keys(plain.at), uses_capitals)
+    if aside is some(it) {
+      press_in_both(edit window, edit plain, it.keys(), uses_capitals)
+    }
+  }
+
+  expect window.press("q").contains(asked) == plain.has_something_to_lose()
+  expect window.has_quit() == not plain.has_something_to_lose()
 }
