@@ -3,6 +3,7 @@ import extra/term_ui as ui
 import extra/tui { Frame }
 import ./game { Game, Visit }
 import ./saver { Saver }
+import ./solutions { solutions }
 import ./view
 
 pub const asked = "Quit, and lose your progress? Y quits, and any other key stays."
@@ -32,3 +33,20 @@ pub fn Window.visit(self) -> read Visit { @game.visit() }
 
 // All that the program keeps from one key to the next, apart from what its widgets do.
 pub fn Window.state(self) -> Game { @game }
+
+// A refused move, a finished room, the handbook, the register, a scrolled ledger and a small
+// window.
+pub fn busy_window() -> Window {
+  (keys, size) = each(
+    ("dd d", (80, 24)),
+    (solutions[0][..], (80, 24)),
+    ("d?", (80, 24)),
+    ("dms", (80, 24)),
+    ("dd {"e".repeat(40)}l\x1b[A\x1b[A"[..], (80, 24)),
+    ("d", (40, 10)),
+  )
+  var window = Window()
+  _ = window.press(keys)
+  window.session.resize(size)
+  window
+}
