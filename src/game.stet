@@ -32,19 +32,12 @@ pub type RoomIndex = Size where it < rooms.size
 // All that the player can do to the rooms.
 pub type Command = play(Action) | undo | restart | bring_back_best | go_to(RoomIndex)
 
-pub type Page = room | handbook | ledger | register
-
 pub type Game {
   pub readonly room_index: Size,
   // There's one for each room, so leaving a room loses nothing.
   pub readonly visits: List<Visit>,
   // Why the last action was refused, if it was.
   pub readonly refusal: Refusal? = none,
-  pub page: Page = :room,
-  // The room that's marked in the register, while that's open.
-  pub chosen_room: RoomIndex = 0,
-  // Whether the player has pressed Q, and has yet to answer the question.
-  pub is_asking_to_quit: Bool = false,
 }
   claim @room_index < rooms.size and @visits.size == rooms.size
 

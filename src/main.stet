@@ -8,6 +8,7 @@ import settings
 import system { unquoted_line }
 import terminal
 import extra/term_ui as ui
+import ./controls { ScreenState }
 import ./game { Game }
 import ./saver { Saver }
 import ./view
@@ -27,12 +28,13 @@ const time_to_stop = 5s
 
 // Takes over the terminal, runs the view until it ends, and then puts the terminal back.
 fn run_on_screen(edit game: Game, edit saver: Saver) -> ui.Ending {
+  var state = ScreenState.new()
   (ending, received) = terminal.full_screen(time_to_stop, screen => with ScreenIo = screen.io() {
     options = ui.Options { uses_mouse: false, uses_alt: false }
 
     // `ui.run` would copy the game at every key, and so get slower as the history grew.
     ui.run_without_undo(options, (edit provider) => with ui.View = edit provider {
-      view.show(edit game, edit saver)
+      view.show(edit state, edit game, edit saver)
     })
   })
 

@@ -1,11 +1,11 @@
-// What the screen shows, and what each key does.
+// What the screen shows. controls.stet says what each key does.
 import extra/term_ui as ui
-import extra/tui { Event, Key, Run, Style }
+import extra/tui { Run, Style }
 import ./board
-import ./game { Command, Game, Page }
+import ./controls { ScreenState }
+import ./game { Game }
 import ./inventory
 import ./pages
-import ./plan { Direction }
 import ./rooms { rooms }
 import ./saver { Saver }
 import ./words
@@ -16,84 +16,39 @@ const border = 2
 const min_columns = 80
 const min_rows = 24
 
-const key_summary =
-  "←↑↓→ walk  Space lift/drop  E open/shut  X swap  U undo  M rooms  ? help  Q quit"
-
 const question = "Quit, and lose your progress? Y quits, and any other key stays."
 const warning_style = Style { color: :yellow, bold: true, reverse: true }
 
-// This runs again after every key, so change the state only inside a handler.
-pub fn show(edit game: Game, edit saver: Saver) {
-  // Every key tries again to save, and notices if the file has gone, before Q relies on it.
-  ui.intercept_keys(_ => {
-    saver.save()
-    false
-  })
-
-  if game.is_asking_to_quit { ui.intercept_keys(event => answer(edit game, event)) }
-
+// This runs again after every key, so change the state only inside the handler.
+pub fn show(edit screen: ScreenState, edit game: Game, edit saver: Saver) {
   ui.with_size((columns, rows) => {
-    if columns >= min_columns and rows >= min_rows { return show_page(edit game, edit saver) }
-    if game.is_asking_to_quit { return ui.text(question, style: warning_style) }
-    ui.text(
-      "The vault needs a window of {min_columns} by {min_rows}. Enlarge it, or press Q to quit."
-    )
+    is_too_small = columns < min_columns or rows < min_rows
+    ui.intercept_keys(event => screen.handle(event, edit game, edit saver, is_too_small))
+    if is_too_small { return show_small_window(screen) }
+    show_page(screen, game, is_unsaved: saver.failure is not none)
+    show_last_line(screen)
   })
-
-  if is_typed('q') {
-    has_something_to_lose = not saver.has_everything() and game.has_progress()
-    if has_something_to_lose { game.is_asking_to_quit = true } else { ui.quit() }
-  }
 }
 
-// Returns whether the event was an answer, which nothing else may then act on.
-fn answer(edit game: Game, event: Event) -> Bool {
-  match event {
-    :key(:char('c'), :ctrl) => return false  // term_ui ends the game.
-    :key(:char('y' | 'Y'), :plain) => ui.quit()
-    :key(_, _) => game.is_asking_to_quit = false
-    else => return false
-  }
-
-  true
+fn show_small_window(screen: ScreenState) {
+  if screen.is_asking_to_quit { return ui.text(question, style: warning_style) }
+  ui.text(
+    "The vault needs a window of {min_columns} by {min_rows}. Enlarge it, or press Q to quit."
+  )
 }
 
-fn show_page(edit game: Game, edit saver: Saver) {
-  match game.page {
-    :room => show_room(game, is_unsaved: saver.failure is not none)
+fn show_page(screen: ScreenState, game: Game, is_unsaved: Bool) {
+  match screen.page {
+    :room => show_room(game, is_unsaved)
     :handbook => pages.handbook()
     :ledger => pages.ledger(game.visit().turns)
-    :register => pages.register(game.visits, game.chosen_room)
-  }
-
-  match game.page {
-    :room => {
-      show_keys(game, key_summary)
-      if room_command(game) is some(command) { saver.obey(edit game, command) }
-    }
-    :handbook | :ledger => show_keys(game, "↑↓ scroll  Esc back  Q quit")
-    :register => {
-      show_keys(game, "↑↓ choose  Enter go  Esc back  Q quit")
-      handle_register_keys(edit game, edit saver)
-    }
-  }
-
-  if game.page is not :room and ui.is_pressed(:escape) { game.page = :room }
-  if ui.is_pressed(:char('?')) { toggle(edit game, :handbook) }
-  if is_typed('l') { toggle(edit game, :ledger) }
-  if is_typed('m') {
-    game.chosen_room = game.room_index
-    toggle(edit game, :register)
+    :register => pages.register(game.visits, screen.chosen_room)
   }
 }
 
-fn show_keys(game: Game, keys: Str) {
-  if game.is_asking_to_quit { return ui.label(question, style: warning_style) }
-  ui.label(keys, style: Style { dim: true })
-}
-
-fn toggle(edit game: Game, page: Page) {
-  game.page = if game.page == page { :room } else { page }
+fn show_last_line(screen: ScreenState) {
+  if screen.is_asking_to_quit { return ui.label(question, style: warning_style) }
+  ui.label(screen.page.key_summary, style: Style { dim: true })
 }
 
 fn show_room(game: Game, is_unsaved: Bool) {
@@ -161,55 +116,4 @@ fn show_news(game: Game) {
 fn farewell(game: Game) -> Str {
   if game.stamp_count() < rooms.size { return "Press Enter for the next room." }
   "Every ticket is stamped, and nothing was lost. You are the Bag Collector!"
-}
-
-// Returns what the key that was just pressed does in a room, if anything.
-fn room_command(game: Game) -> Command? {
-  for direction in Direction.all {
-    (arrow, letter) = walking_keys(direction)
-    if ui.is_pressed(arrow) or is_typed(letter) { return :play(:walk(direction)) }
-  }
-
-  if ui.is_pressed(:char(' ')) { return :play(:exchange) }
-  if is_typed('e') { return :play(:open_or_shut) }
-  if is_typed('x') { return :play(:swap_labels) }
-  if is_typed('u') or is_backspace() { return :undo }
-  if is_typed('r') { return :restart }
-  if is_typed('b') { return :bring_back_best }
-  if is_typed('n') { return :go_to(game.room_after(1)) }
-  if is_typed('p') { return :go_to(game.room_after(-1)) }
-  if game.visit().vault.is_finished() and ui.is_pressed(:enter) {
-    return :go_to(game.room_after(1))
-  }
-
-  none
-}
-
-fn handle_register_keys(edit game: Game, edit saver: Saver) {
-  if ui.is_pressed(:up) or is_typed('w') { game.chosen_room = max(game.chosen_room - 1, 0) }
-  if ui.is_pressed(:down) or is_typed('s') {
-    game.chosen_room = min(game.chosen_room + 1, rooms.size - 1)
-  }
-
-  if ui.is_pressed(:enter) {
-    saver.obey(edit game, :go_to(game.chosen_room))
-    game.page = :room
-  }
-}
-
-// The screen names keys by their capitals, so either case works.
-fn is_typed(letter: Char) -> Bool {
-  ui.is_pressed(:char(letter)) or ui.is_pressed(:char(letter.upper_ascii()))
-}
-
-// Some terminals send it as Ctrl-H.
-fn is_backspace() -> Bool {
-  ui.is_pressed(:backspace) or ui.is_pressed(:char('h'), :ctrl)
-}
-
-table walking_keys(direction: Direction) -> (Key, Char) {
-  :north => (:up, 'w')
-  :east  => (:right, 'd')
-  :south => (:down, 's')
-  :west  => (:left, 'a')
 }

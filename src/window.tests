@@ -1,6 +1,7 @@
 // Runs the view with no terminal. Saving is off here, and sittings.tests has it on.
 import extra/term_ui as ui
 import extra/tui { Frame }
+import ./controls { ScreenState }
 import ./game { Game, Visit }
 import ./saver { Saver }
 import ./solutions { solutions }
@@ -9,10 +10,10 @@ import ./view
 pub const asked = "Quit, and lose your progress? Y quits, and any other key stays."
 pub const way_on = "Press Enter for the next room."
 
-pub data Window { game: Game, session: ui.Session }
+pub data Window { game: Game, screen: ScreenState, session: ui.Session }
 
 pub fn Window.new(room: Size = 0, size: (Int, Int) = (80, 24)) -> Window {
-  Window { game: Game.new(room), session: ui.Session.new(size) }
+  Window { game: Game.new(room), screen: ScreenState.new(), session: ui.Session.new(size) }
 }
 
 // Types the keys, and returns the screen.
@@ -20,7 +21,7 @@ pub fn Window.render(edit self, keys: Str) -> Frame {
   @session.send_keys(keys)
   var saver = Saver.off()
   @session.render((edit provider) => with ui.View = edit provider {
-    view.show(edit @game, edit saver)
+    view.show(edit @screen, edit @game, edit saver)
   })
 }
 
@@ -32,7 +33,7 @@ pub fn Window.has_quit(self) -> Bool { @session.has_quit() }
 pub fn Window.visit(self) -> read Visit { @game.visit() }
 
 // All that the program keeps from one key to the next, apart from what its widgets do.
-pub fn Window.state(self) -> Game { @game }
+pub fn Window.state(self) -> (Game, ScreenState) { (@game, @screen) }
 
 // A refused move, a finished room, the handbook, the register, a scrolled ledger and a small
 // window.
