@@ -58,7 +58,7 @@ test "of two finishes with the same score, B brings back the earlier, even from 
   var window = Window()
   expect window.press("da{solutions[0]}rsw{solutions[0]}").contains("turn 26 · best 26")
   expect window.press("{each("rb", "b")}{"u".repeat(25)}").contains("turn 1 ")
-  expect window.visit().vault.clerk == Spot { x: 1, y: 1 }
+  expect window.attempt().vault.clerk == Spot { x: 1, y: 1 }
 }
 
 test "B does nothing in a room with no stamp, or behind a page" {

@@ -99,7 +99,7 @@ fn ScreenState.carry_out(edit self, intent: Intent, edit game: Game, edit saver:
   match intent {
     :obey(command) => saver.obey(edit game, command)
     :change_room(step) => saver.obey(edit game, :go_to(game.room_after(step)))
-    :leave_if_finished => if game.visit().vault.is_finished() {
+    :leave_if_finished => if game.attempt().vault.is_finished() {
       saver.obey(edit game, :go_to(game.room_after(1)))
     }
     :move_choice(step) => @chosen_room = (@chosen_room + step).clamp(0, rooms.size - 1)

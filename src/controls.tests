@@ -9,7 +9,7 @@ test "the arrows walk, and so do w, a, s and d" {
   (keys, x, y) =
     each(("\x1b[A", 0, 0), ("\x1b[B", 0, 2), ("\x1b[A\x1b[C\x1b[C\x1b[D", 1, 0), ("wDdAs", 1, 1))
   _ = window.press(keys)
-  expect window.visit().vault.clerk == Spot { x, y }
+  expect window.attempt().vault.clerk == Spot { x, y }
 }
 
 test "N and P change rooms, and a room stays as it was left" {

@@ -7,22 +7,19 @@ import ./vault { Action, Event, Refusal, Vault }
 // a best finish shares their boards with every attempt that starts from it.
 pub data Turn { before: Vault, events: List<Event> }
 
-// An attempt at a room, as it stood when a restart or the best finish took its place. A refusal was
-// its latest news.
-pub data Attempt { vault: Vault, turns: List<Frozen<Turn>>, refusal: Refusal? }
+// A room's board, with the turns that led to it from the start.
+pub data Attempt { vault: Vault, turns: List<Frozen<Turn>> = [] }
 
-// An attempt at a room, as it stood when it reached the counter.
-pub data Finish { vault: Vault, turns: List<Frozen<Turn>> }
+// An attempt that a restart or the best finish took the place of. A refusal was its latest news.
+pub data GivenUp { attempt: Attempt, refusal: Refusal? }
 
 // The player's progress in one room.
 pub data Visit {
-  vault: Vault,
-  // The turns since the latest restart.
-  turns: List<Frozen<Turn>> = [],
+  attempt: Attempt,
   // The earliest comes first.
-  given_up: List<Attempt> = [],
-  // The shortest finish so far, and the earliest of those that tie.
-  best: Finish? = none,
+  given_up: List<GivenUp> = [],
+  // The shortest attempt that has reached the counter, and the earliest of those that tie.
+  best: Attempt? = none,
 }
 
 pub fn Visit.best_score(self) -> Size? { @best.map(finish => finish.turns.size) }
@@ -33,13 +30,13 @@ pub type RoomIndex = Size where it < rooms.size
 pub type Command = play(Action) | undo | restart | bring_back_best | go_to(RoomIndex)
 
 pub type Game {
-  pub readonly room_index: Size,
+  pub readonly room_index: RoomIndex,
   // There's one for each room, so leaving a room loses nothing.
   pub readonly visits: List<Visit>,
   // Why the last action was refused, if it was.
   pub readonly refusal: Refusal? = none,
 }
-  claim @room_index < rooms.size and @visits.size == rooms.size
+  claim @visits.size == rooms.size
 
   // Whatever keys are pressed, each room has all that it started with, and nothing else. So does
   // each state that undo can go back to, and every attempt begins at the room's start.
@@ -47,25 +44,25 @@ pub type Game {
 
   // The same goes for a best finish, which ends at the counter.
   claim every at, visit in @visits {
-    at < rooms.size and if visit.best is some(best) { best.leads_from(rooms[at].start) }
+    at < rooms.size and if visit.best is some(best) { best.is_finish_from(rooms[at].start) }
   }
 
 spec fn Visit.began_with(self, start: Vault) -> Bool {
-  comes_from(start, @turns, @vault) and every attempt in @given_up {
-    attempt.turns.size > 0 and comes_from(start, attempt.turns, attempt.vault)
+  @attempt.comes_from(start) and every earlier in @given_up {
+    earlier.attempt.turns.size > 0 and earlier.attempt.comes_from(start)
   }
 }
 
-spec fn Finish.leads_from(self, start: Vault) -> Bool {
-  @turns.size > 0 and comes_from(start, @turns, @vault) and is_at_counter(@vault)
+spec fn Attempt.is_finish_from(self, start: Vault) -> Bool {
+  @turns.size > 0 and @comes_from(start) and is_at_counter(@vault)
 }
 
 spec fn is_at_counter(vault: Vault) -> Bool { vault.plan.tile(vault.clerk) is :counter }
 
-spec fn comes_from(start: Vault, turns: [Frozen<Turn>], vault: Vault) -> Bool {
-  has_same_things(vault, start)
-    and (every turn in turns { has_same_things(turn.before, start) })
-    and start == if turns.size == 0 { vault } else { turns[0].before }
+spec fn Attempt.comes_from(self, start: Vault) -> Bool {
+  has_same_things(@vault, start)
+    and (every turn in @turns { has_same_things(turn.before, start) })
+    and start == if @turns.size == 0 { @vault } else { @turns[0].before }
 }
 
 spec fn has_same_things(a: Vault, b: Vault) -> Bool {
@@ -74,43 +71,43 @@ spec fn has_same_things(a: Vault, b: Vault) -> Bool {
 
 spec fn Game.here(self) -> Visit { @visits[@room_index] }
 
-spec fn Game.attempt(self) -> Attempt {
-  Attempt { vault: @here().vault, turns: @here().turns, refusal: @refusal }
+spec fn Game.as_given_up(self) -> GivenUp {
+  GivenUp { attempt: @here().attempt, refusal: @refusal }
 }
 
-spec fn Game.stands_at_best(self) -> Bool {
-  @here().best is some(best) and best.vault == @here().vault and best.turns == @here().turns
-}
+spec fn Game.stands_at_best(self) -> Bool { @here().best == @here().attempt }
 
 // Whether the player is still in the same room, and no other room has changed.
 spec fn Game.differs_only_here(self, earlier: Game) -> Bool {
   @room_index == earlier.room_index and @visits == earlier.visits.with_item_at(@room_index, @here())
 }
 
-pub fn Game.new(room_index: Size) -> Game {
-  require room_index < rooms.size
-
+pub fn Game.new(room_index: RoomIndex) -> Game {
   claim result.room_index == room_index
   claim every visit in result.visits {
-    visit.turns.is_empty() and visit.given_up.is_empty() and visit.best is none
+    visit.attempt.turns.is_empty() and visit.given_up.is_empty() and visit.best is none
   }
 
-  Game { room_index, visits: rooms.map(room => Visit { vault: room.start }) }
+  Game { room_index, visits: rooms.map(room => Visit { attempt: Attempt { vault: room.start } }) }
 }
 
 pub fn Game.room(self) -> read Room { rooms[@room_index] }
 
 pub fn Game.visit(self) -> read Visit { @visits[@room_index] }
 
+pub fn Game.attempt(self) -> read Attempt { @visits[@room_index].attempt }
+
 pub fn Game.stamp_count(self) -> Size { @visits.count(visit => visit.best is not none) }
 
 // Whether any room has a stamp, or anything that undo could take back.
 pub fn Game.has_progress(self) -> Bool {
   // There's nothing to lose just when every room is as a new game would have it.
-  claim result == any at, visit in @visits { visit != Visit { vault: rooms[at].start } }
+  claim result == any at, visit in @visits {
+    visit != Visit { attempt: Attempt { vault: rooms[at].start } }
+  }
 
   @visits.any(visit => {
-    visit.best is not none or not visit.turns.is_empty() or not visit.given_up.is_empty()
+    visit.best is not none or not visit.attempt.turns.is_empty() or not visit.given_up.is_empty()
   })
 }
 
@@ -119,19 +116,21 @@ pub fn Game.play(edit self, action: Action) {
 
   // A move does to the room just what `Vault.play` does, and is recorded with that turn's reports.
   // One that's refused takes no turn.
-  claim match outcome((old self).here().vault, action) {
+  claim match outcome((old self).here().attempt.vault, action) {
     :played(vault, events) => @refusal is none
-      and @here().vault == vault
-      and @here().turns
-        == (old self).here().turns + [Frozen.of(Turn { before: (old self).here().vault, events })]
+      and @here().attempt.vault == vault
+      and @here().attempt.turns
+        == (old self).here().attempt.turns
+          + [Frozen.of(Turn { before: (old self).here().attempt.vault, events })]
     :refused(refusal) => @refusal == refusal and @here() == (old self).here()
   }
 
   // Only finishing a room stamps it. The finish that was just played becomes the best if it's the
   // first or is shorter, so the best score never gets worse.
   claim if @refusal is none
-      and is_at_counter(@here().vault)
-      and not ((old self).here().best is some(best) and best.turns.size <= @here().turns.size) {
+      and is_at_counter(@here().attempt.vault)
+      and not ((old self).here().best is some(best)
+        and best.turns.size <= @here().attempt.turns.size) {
     @stands_at_best()
   } else {
     @here().best == (old self).here().best
@@ -150,34 +149,34 @@ fn outcome(take vault: Vault, action: Action) -> Outcome {
 }
 
 fn Visit.play(edit self, action: Action) {
-  before = @vault
-  events = @vault.play(action)
-  @turns.push(Frozen.of(Turn { before, events }))
-  if not @vault.is_finished() { return }
-  if @best_score() is some(score) and score <= @turns.size { return }
-  @best = Finish { vault: @vault, turns: @turns }
+  before = @attempt.vault
+  events = @attempt.vault.play(action)
+  @attempt.turns.push(Frozen.of(Turn { before, events }))
+  if not @attempt.vault.is_finished() { return }
+  if @best_score() is some(score) and score <= @attempt.turns.size { return }
+  @best = @attempt
 }
 
 // Takes back the latest turn, or at turn 0, the latest restart.
 pub fn Game.undo(edit self) {
   claim @differs_only_here(old self) and @here().best == (old self).here().best
-  claim if (old self).here().turns.last() is some(turn) {
-    @here().vault == turn.before
-      and @here().turns + [turn] == (old self).here().turns
+  claim if (old self).here().attempt.turns.last() is some(turn) {
+    @here().attempt.vault == turn.before
+      and @here().attempt.turns + [turn] == (old self).here().attempt.turns
       and @here().given_up == (old self).here().given_up
-  } else if (old self).here().given_up.last() is some(attempt) {
-    @attempt() == attempt and @here().given_up + [attempt] == (old self).here().given_up
+  } else if (old self).here().given_up.last() is some(latest) {
+    @as_given_up() == latest and @here().given_up + [latest] == (old self).here().given_up
   } else {
     @here() == (old self).here()
   }
 
   @refusal = none
   edit visit = @visits[@room_index]
-  if visit.turns.pop() is some(turn) {
-    visit.vault = turn.before
-  } else if visit.given_up.pop() is some(attempt) {
-    Attempt { vault, turns, refusal } = take attempt
-    (visit.vault, visit.turns, @refusal) = (vault, turns, refusal)
+  if visit.attempt.turns.pop() is some(turn) {
+    visit.attempt.vault = turn.before
+  } else if visit.given_up.pop() is some(latest) {
+    GivenUp { attempt, refusal } = take latest
+    (visit.attempt, @refusal) = (attempt, refusal)
   }
 }
 
@@ -193,26 +192,26 @@ pub fn undo_takes_back(game: Game, action: Action) -> Bool {
 
 pub fn Game.restart(edit self) {
   claim @differs_only_here(old self) and @here().best == (old self).here().best
-  claim @here().vault == rooms[@room_index].start and @here().turns.is_empty()
+  claim @here().attempt == Attempt { vault: rooms[@room_index].start }
 
   // The attempt is kept for undo. At turn 0 there's none to give up.
-  claim if (old self).here().turns.is_empty() {
+  claim if (old self).here().attempt.turns.is_empty() {
     @here() == (old self).here()
   } else {
-    @here().given_up == (old self).here().given_up + [(old self).attempt()]
+    @here().given_up == (old self).here().given_up + [(old self).as_given_up()]
   }
 
   refusal = @refusal.take()
   edit visit = @visits[@room_index]
-  if visit.turns.is_empty() { return }
+  if visit.attempt.turns.is_empty() { return }
 
-  vault = replace(edit visit.vault, rooms[@room_index].start)
-  visit.given_up.push(Attempt { vault, turns: replace(edit visit.turns, []), refusal })
+  attempt = replace(edit visit.attempt, Attempt { vault: rooms[@room_index].start })
+  visit.given_up.push(GivenUp { attempt, refusal })
 }
 
 // One undo takes back a restart, even if its key was held. Nothing calls this.
 pub fn undo_takes_back_restart(game: Game, is_held: Bool) -> Bool {
-  require not game.visit().turns.is_empty()
+  require not game.attempt().turns.is_empty()
 
   claim result
 
@@ -233,21 +232,21 @@ pub fn Game.bring_back_best(edit self) {
       and @refusal is none
       and @here().given_up
         == (old self).here().given_up
-          + if (old self).here().turns.is_empty() { [] } else { [(old self).attempt()] }
+          + if (old self).here().attempt.turns.is_empty() { [] } else { [(old self).as_given_up()] }
   }
 
   // A stamped room ends up at the counter, on the turn that the heading gives as its best score.
   claim if (old self).here().best is not none {
-    is_at_counter(@here().vault) and (old self).here().best_score() == @here().turns.size
+    is_at_counter(@here().attempt.vault)
+      and (old self).here().best_score() == @here().attempt.turns.size
   }
 
   best = @visit().best else return
-  if @visit().vault == best.vault and @visit().turns == best.turns { return }
+  if @attempt() == best { return }
 
-  Finish { vault, turns } = copy best
+  finish = copy best
   @restart()
-  edit visit = @visits[@room_index]
-  (visit.vault, visit.turns) = (vault, turns)
+  @visits[@room_index].attempt = finish
 }
 
 // Counts forward by `step` rooms, or back if it's negative. The first room follows the last.
@@ -290,7 +289,7 @@ pub fn Game.obey(edit self, command: Command) -> Bool {
 // Every change alters the room, its turn or how many attempts it has given up, so this finds one
 // without comparing whole histories.
 fn Game.place(self) -> (Size, Size, Size) {
-  (@room_index, @visit().turns.size, @visit().given_up.size)
+  (@room_index, @attempt().turns.size, @visit().given_up.size)
 }
 
 // Whether two games are in the same room, and have the same boards, turns, reports, attempts and
@@ -301,13 +300,10 @@ spec fn is_same_but_for_refusals(a: Game, b: Game) -> Bool {
 }
 
 spec fn is_same_visit(a: Visit, b: Visit) -> Bool {
-  a.vault == b.vault
-    and a.turns == b.turns
+  a.attempt == b.attempt
     and a.best == b.best
     and a.given_up.size == b.given_up.size
-    and every at, attempt in a.given_up {
-      attempt.vault == b.given_up[at].vault and attempt.turns == b.given_up[at].turns
-    }
+    and every at, earlier in a.given_up { earlier.attempt == b.given_up[at].attempt }
 }
 
 // A game that has forgotten its refusals goes on just as one that hasn't, so this also covers

@@ -20,10 +20,10 @@ test "a command counts as a change only if it takes a turn, takes one back, or l
 
 test "a room keeps its shortest finish, and the earlier of two that tie, whatever is undone" {
   (first, second, best) = each(("da", "", ""), ("", "da", ""), ("da", "sw", "da"))
-  played = game_after("{best}{solutions[0]}").visit()
+  played = game_after("{best}{solutions[0]}").attempt()
   afterward = each("", "r", "u".repeat(60))
   game = game_after("{first}{solutions[0]}r{second}{solutions[0]}{afterward}")
-  expect game.visit().best == Finish { vault: played.vault, turns: played.turns }
+  expect game.visit().best == played
   expect game.visit().best_score() == 24 + best.size
 }
 
@@ -41,5 +41,7 @@ test "bringing back the best finish is a change, unless there's none or the room
   before = game_after(keys)
   var game = copy before
   expect game.obey(:bring_back_best) == is_change and (game != before) == is_change
-  if is_change { expect game.visit().best_score() == game.visit().turns.size }
+  if is_change {
+    expect game.visit().best_score() == game.attempt().turns.size
+  }
 }

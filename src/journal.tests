@@ -1,4 +1,4 @@
-import ./game { Attempt, Visit }
+import ./game { GivenUp, Visit }
 import ./moves { command_of }
 import ./random_play { Step }
 import ./saves { journal_of, sealed, unsealed, with_zeros }
@@ -29,7 +29,7 @@ test "a save from before there was a B has its best finish, and B adds just one 
   var journal = Journal.read(save_before_b), game = journal.replay()
   expect game.room_index == 11
   play(edit game, edit journal, "nb")
-  expect game.visit().turns == journal_of("da{solutions[0]}").replay().visit().turns
+  expect game.attempt().turns == journal_of("da{solutions[0]}").replay().attempt().turns
   expect sealed(journal).size == save_before_b.size + 2 * record_size
   expect journal.records.last() == 'V' and Journal.read(sealed(journal)).replay() == game
 }
@@ -185,6 +185,6 @@ fn expect_same_progress(a: Game, b: Game) {
 
 fn without_refusals(visits: [Visit]) -> List<Visit> {
   visits.map(visit => {
-    Visit { ..visit, given_up: visit.given_up.map(it => Attempt { ..it, refusal: none }) }
+    Visit { ..visit, given_up: visit.given_up.map(it => GivenUp { ..it, refusal: none }) }
   })
 }

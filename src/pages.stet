@@ -63,7 +63,7 @@ pub fn register(visits: [Visit], chosen: Size) {
     for at, visit in visits {
       mark = if at == chosen { ">" } else { " " }
       best = if visit.best_score() is some(turns) { "best {turns}" } else { "" }
-      turn = if visit.turns.is_empty() { "" } else { "turn {visit.turns.size}" }
+      turn = if visit.attempt.turns.is_empty() { "" } else { "turn {visit.attempt.turns.size}" }
       room = "{"{at + 1}".pad_start(2)}. {rooms[at].title.pad_end(22)} par {rooms[at].par}"
       ui.label("{mark} {room}   {best.pad_end(11)} {turn}", style: Style { reverse: at == chosen })
     }

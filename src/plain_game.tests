@@ -102,11 +102,13 @@ fn press_in_both(edit window: Window, edit plain: PlainGame, keys: Str, uses_cap
   for key in keys.chars { plain.press(key) }
   expect unwrapped(screen.lines()[0]) == plain.heading()
   expect screen.contains("Press Enter") == plain.can_move_on()
-  for at, visit in window.game.visits { expect plain.latest(at).model.agrees_with(visit.vault) }
+  for at, visit in window.game.visits {
+    expect plain.latest(at).model.agrees_with(visit.attempt.vault)
+  }
 
   // Finishes that tie can end on the same board, so this compares the way there too.
-  history = plain.histories[plain.at].last_items(window.visit().turns.size + 1)
-  for at, turn in window.visit().turns { expect history[at].model.agrees_with(turn.before) }
+  history = plain.histories[plain.at].last_items(window.attempt().turns.size + 1)
+  for at, turn in window.attempt().turns { expect history[at].model.agrees_with(turn.before) }
 }
 
 type StepsWithAsides = List<(Step, Aside?)> where it.size <= 30

@@ -67,7 +67,7 @@ test "a window that's too small says so, and still quits" (columns: u8, rows: u8
   var window = Window(size: (Int(columns), Int(rows)))
   frame = window.render("dq")
   fits = columns >= 80 and rows >= 24
-  expect window.has_quit() == not fits and window.visit().turns.size == if fits { 1 } else { 0 }
+  expect window.has_quit() == not fits and window.attempt().turns.size == if fits { 1 } else { 0 }
   if columns >= 30 and rows >= 4 { expect frame.text().contains("needs a window") == not fits }
   if fits { _ = window.press("y") }
   expect window.has_quit()

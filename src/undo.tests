@@ -1,5 +1,5 @@
 // U and R, as the player sees them.
-import ./game { Attempt, Visit }
+import ./game { Attempt, GivenUp, Visit }
 import ./plan { Spot }
 import ./random_play { Detour }
 import ./rooms { rooms }
@@ -13,10 +13,11 @@ test "U takes back one turn at a time, and R takes back all of them" {
   before_the_meal = copy window.visit()
   _ = window.press(each("su", "sdu\x7f", "sauUs"))
   expect window.visit() == before_the_meal
-  given_up = Attempt { vault: window.visit().vault, turns: window.visit().turns, refusal: none }
+  given_up = GivenUp { attempt: window.attempt(), refusal: none }
   (keys, kept) = each(("r", 1), ("u".repeat(20), 0), ("r" + "u".repeat(20), 0))
   _ = window.press(keys)
-  expect window.visit() == Visit { vault: rooms[0].start, given_up: List.filled(kept, given_up) }
+  expect window.visit()
+    == Visit { attempt: Attempt { vault: rooms[0].start }, given_up: List.filled(kept, given_up) }
   if kept == 0 { expect window.state() == Window().state() }
 }
 
@@ -67,7 +68,7 @@ test "a held R costs one U" {
 test "several restarts come back one by one, the latest first" {
   var window = Window()
   expect window.press("dd rsru").contains("turn 1 ")
-  expect window.visit().vault.clerk == Spot { x: 0, y: 2 }
+  expect window.attempt().vault.clerk == Spot { x: 0, y: 2 }
   expect window.press("u").contains("turn 0 ")
   screen = window.press("u")
   expect screen.contains("turn 3 ") and screen.contains("A tan bag in hand")
@@ -92,11 +93,11 @@ test "U goes back through every screen of a room, whatever turns and restarts le
   at = detour.room()
   keys = detour.opening() + detour.strays(among: "wasd xerr")
   var window = Window(at), earlier = List<(Size, Picture)>()
-  var now = (window.visit().turns.size, Picture.read(window.press("")))
+  var now = (window.attempt().turns.size, Picture.read(window.press("")))
   for key in keys.chars {
     picture = Picture.read(window.press("{key}"))
-    if window.visit().turns.size != now.0 { earlier.push(now) }
-    now = (window.visit().turns.size, picture)
+    if window.attempt().turns.size != now.0 { earlier.push(now) }
+    now = (window.attempt().turns.size, picture)
   }
 
   for (turn, picture) in reverse earlier {
@@ -104,5 +105,6 @@ test "U goes back through every screen of a room, whatever turns and restarts le
     expect screen.contains("turn {turn} ") and Picture.read(screen) == picture
   }
 
-  expect window.visit() == Visit { vault: rooms[at].start, best: window.visit().best }
+  expect window.visit()
+    == Visit { attempt: Attempt { vault: rooms[at].start }, best: window.visit().best }
 }

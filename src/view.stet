@@ -41,7 +41,7 @@ fn show_page(screen: ScreenState, game: Game, is_unsaved: Bool) {
   match screen.page {
     :room => show_room(game, is_unsaved)
     :handbook => pages.handbook()
-    :ledger => pages.ledger(game.visit().turns)
+    :ledger => pages.ledger(game.attempt().turns)
     :register => pages.register(game.visits, screen.chosen_room)
   }
 }
@@ -56,16 +56,16 @@ fn show_room(game: Game, is_unsaved: Bool) {
   ui.column(height: :fixed(2), () => ui.text(game.room().note))
   ui.row(height: :fixed(board.height + border), () => {
     ui.panel("", width: :fixed(board.width + border), () => {
-      ui.canvas((edit frame) => board.draw(edit frame, game.visit().vault))
+      ui.canvas((edit frame) => board.draw(edit frame, game.attempt().vault))
     })
 
-    ui.panel("Bags", width: :fill, () => inventory.show(game.visit().vault))
+    ui.panel("Bags", width: :fill, () => inventory.show(game.attempt().vault))
   })
 
   show_orders(game)
   ui.column(height: :fill, () => {
     show_news(game)
-    if game.visit().vault.is_finished() { ui.text(farewell(game), style: board.counter_style) }
+    if game.attempt().vault.is_finished() { ui.text(farewell(game), style: board.counter_style) }
   })
 }
 
@@ -78,7 +78,7 @@ fn show_heading(game: Game, is_unsaved: Bool) {
       style: Style { bold: true },
       width: :fill,
     )
-    ui.label("turn {visit.turns.size} · {best}par {game.room().par} · ")
+    ui.label("turn {visit.attempt.turns.size} · {best}par {game.room().par} · ")
     if is_unsaved { return ui.label("NOT SAVED", style: warning_style) }
     ui.label("{game.stamp_count()}/{rooms.size} stamped")
   })
@@ -86,13 +86,13 @@ fn show_heading(game: Game, is_unsaved: Bool) {
 
 fn show_orders(game: Game) {
   var ticket: List<Run> = [Run { text: "CLAIM", style: board.counter_style }]
-  for sought in game.visit().vault.plan.ticket {
-    box = if game.visit().vault.carries(sought) { "[x]" } else { "[ ]" }
+  for sought in game.attempt().vault.plan.ticket {
+    box = if game.attempt().vault.carries(sought) { "[x]" } else { "[ ]" }
     ticket.push(Run { text: " {box} {words.sought_name(sought)}" })
   }
 
   ui.styled_text(ticket)
-  for inspector in game.visit().vault.plan.inspectors() {
+  for inspector in game.attempt().vault.plan.inspectors() {
     ui.styled_text([
       Run { text: "{inspector.name} ", style: board.inspector_style },
       Run { text: words.standing_order(inspector) },
@@ -106,7 +106,7 @@ fn show_news(game: Game) {
     return ui.text(words.complaint(refusal), style: Style { color: :yellow })
   }
 
-  turns = game.visit().turns
+  turns = game.attempt().turns
   at = turns.find_last_where(turn => not turn.events.is_empty()) else return
   is_stale = at + 1 < turns.size
   latest = turns[at].events.last() else panic("the turn was chosen for having events")

@@ -14,7 +14,7 @@ test "the screen says where each bag is, and what the clerk did with it" {
 
 test "a refusal is explained, and takes no turn" {
   var window = Window()
-  expect window.press("x").contains("You need a bag.") and window.visit().turns.is_empty()
+  expect window.press("x").contains("You need a bag.") and window.attempt().turns.is_empty()
   expect not window.press("d").contains("You need a bag.")
 }
 
@@ -53,8 +53,8 @@ test "random play cuts nothing off the screen, and can all be undone" (detour: D
     expect not window.press("{key}").contains("…")
   }
 
-  while not window.visit().turns.is_empty() { window.game.undo() }
-  expect window.visit().vault == rooms[at].start
+  while not window.attempt().turns.is_empty() { window.game.undo() }
+  expect window.attempt().vault == rooms[at].start
 }
 
 // Another way through the last room, which takes four turns over par.
@@ -77,10 +77,10 @@ test "a report is dim once it's no longer about the latest turn" {
 fn expect_true_screens(edit window: Window, keys: Str) {
   for key in keys.chars {
     screen = window.press("{key}")
-    vault = window.visit().vault
+    vault = window.attempt().vault
     expect Picture.read(screen) == Picture.of(vault)
 
-    events = window.visit().turns.flat_map(turn => turn.events)
+    events = window.attempt().turns.flat_map(turn => turn.events)
     news = window.game.refusal.map(words.complaint) else events.last().map(words.report)
     var expected = orders(vault)
     if news is some(text) { expected.add(" {text}") }

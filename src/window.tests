@@ -2,7 +2,7 @@
 import extra/term_ui as ui
 import extra/tui { Frame }
 import ./controls { ScreenState }
-import ./game { Game, Visit }
+import ./game { Attempt, Game, RoomIndex, Visit }
 import ./saver { Saver }
 import ./solutions { solutions }
 import ./view
@@ -12,7 +12,7 @@ pub const way_on = "Press Enter for the next room."
 
 pub data Window { game: Game, screen: ScreenState, session: ui.Session }
 
-pub fn Window.new(room: Size = 0, size: (Int, Int) = (80, 24)) -> Window {
+pub fn Window.new(room: RoomIndex = 0, size: (Int, Int) = (80, 24)) -> Window {
   Window { game: Game.new(room), screen: ScreenState.new(), session: ui.Session.new(size) }
 }
 
@@ -31,6 +31,8 @@ pub fn Window.press(edit self, keys: Str) -> Text { @render(keys).text() }
 pub fn Window.has_quit(self) -> Bool { @session.has_quit() }
 
 pub fn Window.visit(self) -> read Visit { @game.visit() }
+
+pub fn Window.attempt(self) -> read Attempt { @game.attempt() }
 
 // All that the program keeps from one key to the next, apart from what its widgets do.
 pub fn Window.state(self) -> (Game, ScreenState) { (@game, @screen) }
