@@ -1,4 +1,6 @@
 // A sitting at the game: which room is being played, and what has happened in each.
+part game_proofs
+
 import ./census { Entry }
 import ./rooms { Room, rooms }
 import ./vault { Action, Event, Refusal, Vault }
@@ -46,41 +48,6 @@ pub type Game {
   claim every at, visit in @visits {
     at < rooms.size and if visit.best is some(best) { best.is_finish_from(rooms[at].start) }
   }
-
-spec fn Visit.began_with(self, start: Vault) -> Bool {
-  @attempt.comes_from(start) and every earlier in @given_up {
-    earlier.attempt.turns.size > 0 and earlier.attempt.comes_from(start)
-  }
-}
-
-spec fn Attempt.is_finish_from(self, start: Vault) -> Bool {
-  @turns.size > 0 and @comes_from(start) and is_at_counter(@vault)
-}
-
-spec fn is_at_counter(vault: Vault) -> Bool { vault.plan.tile(vault.clerk) is :counter }
-
-spec fn Attempt.comes_from(self, start: Vault) -> Bool {
-  has_same_things(@vault, start)
-    and (every turn in @turns { has_same_things(turn.before, start) })
-    and start == if @turns.size == 0 { @vault } else { @turns[0].before }
-}
-
-spec fn has_same_things(a: Vault, b: Vault) -> Bool {
-  every entry: Entry { a.census(entry) == b.census(entry) }
-}
-
-spec fn Game.here(self) -> Visit { @visits[@room_index] }
-
-spec fn Game.as_given_up(self) -> GivenUp {
-  GivenUp { attempt: @here().attempt, refusal: @refusal }
-}
-
-spec fn Game.stands_at_best(self) -> Bool { @here().best == @here().attempt }
-
-// Whether the player is still in the same room, and no other room has changed.
-spec fn Game.differs_only_here(self, earlier: Game) -> Bool {
-  @room_index == earlier.room_index and @visits == earlier.visits.with_item_at(@room_index, @here())
-}
 
 pub fn Game.new(room_index: RoomIndex) -> Game {
   claim result.room_index == room_index
@@ -140,14 +107,6 @@ pub fn Game.play(edit self, action: Action) {
   @visits[@room_index].play(action) catch refusal { @refusal = refusal }
 }
 
-type Outcome = played(Vault, List<Event>) | refused(Refusal)
-
-// A claim can't call `Vault.play`, which edits the room, so this plays the move on a copy.
-fn outcome(take vault: Vault, action: Action) -> Outcome {
-  events = vault.play(action) catch refusal { return :refused(refusal) }
-  :played(vault, events)
-}
-
 fn Visit.play(edit self, action: Action) {
   before = @attempt.vault
   events = @attempt.vault.play(action)
@@ -180,16 +139,6 @@ pub fn Game.undo(edit self) {
   }
 }
 
-// Any turn can be taken back, even the one that finishes a room. Nothing calls this.
-pub fn undo_takes_back(game: Game, action: Action) -> Bool {
-  claim result
-
-  var later = copy game
-  later.play(action)
-  if later.refusal is none { later.undo() }
-  later.visit() == Visit { ..game.visit(), best: later.visit().best }
-}
-
 pub fn Game.restart(edit self) {
   claim @differs_only_here(old self) and @here().best == (old self).here().best
   claim @here().attempt == Attempt { vault: rooms[@room_index].start }
@@ -207,19 +156,6 @@ pub fn Game.restart(edit self) {
 
   attempt = replace(edit visit.attempt, Attempt { vault: rooms[@room_index].start })
   visit.given_up.push(GivenUp { attempt, refusal })
-}
-
-// One undo takes back a restart, even if its key was held. Nothing calls this.
-pub fn undo_takes_back_restart(game: Game, is_held: Bool) -> Bool {
-  require not game.attempt().turns.is_empty()
-
-  claim result
-
-  var later = copy game
-  later.restart()
-  if is_held { later.restart() }
-  later.undo()
-  later == game
 }
 
 // Puts the best finish in place of the attempt, which is given up just as by a restart.
@@ -292,6 +228,43 @@ fn Game.place(self) -> (Size, Size, Size) {
   (@room_index, @attempt().turns.size, @visit().given_up.size)
 }
 
+// The rest of this file defines the terms that the claims use, and never runs.
+
+spec fn Visit.began_with(self, start: Vault) -> Bool {
+  @attempt.comes_from(start) and every earlier in @given_up {
+    earlier.attempt.turns.size > 0 and earlier.attempt.comes_from(start)
+  }
+}
+
+spec fn Attempt.is_finish_from(self, start: Vault) -> Bool {
+  @turns.size > 0 and @comes_from(start) and is_at_counter(@vault)
+}
+
+spec fn is_at_counter(vault: Vault) -> Bool { vault.plan.tile(vault.clerk) is :counter }
+
+spec fn Attempt.comes_from(self, start: Vault) -> Bool {
+  has_same_things(@vault, start)
+    and (every turn in @turns { has_same_things(turn.before, start) })
+    and start == if @turns.size == 0 { @vault } else { @turns[0].before }
+}
+
+spec fn has_same_things(a: Vault, b: Vault) -> Bool {
+  every entry: Entry { a.census(entry) == b.census(entry) }
+}
+
+spec fn Game.here(self) -> Visit { @visits[@room_index] }
+
+spec fn Game.as_given_up(self) -> GivenUp {
+  GivenUp { attempt: @here().attempt, refusal: @refusal }
+}
+
+spec fn Game.stands_at_best(self) -> Bool { @here().best == @here().attempt }
+
+// Whether the player is still in the same room, and no other room has changed.
+spec fn Game.differs_only_here(self, earlier: Game) -> Bool {
+  @room_index == earlier.room_index and @visits == earlier.visits.with_item_at(@room_index, @here())
+}
+
 // Whether two games are in the same room, and have the same boards, turns, reports, attempts and
 // best finishes in every room.
 spec fn is_same_but_for_refusals(a: Game, b: Game) -> Bool {
@@ -306,28 +279,10 @@ spec fn is_same_visit(a: Visit, b: Visit) -> Bool {
     and every at, earlier in a.given_up { earlier.attempt == b.given_up[at].attempt }
 }
 
-// A game that has forgotten its refusals goes on just as one that hasn't, so this also covers
-// what's played after loading. Nothing calls this but the next function.
-fn obey_in_both(edit a: Game, edit b: Game, command: Command) -> (Bool, Bool) {
-  proved require is_same_but_for_refusals(a, b)
-  claim is_same_but_for_refusals(a, b) and result.0 == result.1
-  claim if not result.0 { is_same_but_for_refusals(a, old b) }
+type Outcome = played(Vault, List<Event>) | refused(Refusal)
 
-  (a.obey(command), b.obey(command))
-}
-
-// Obeying just the commands that were changes, as loading does, leads to the game that was played,
-// and each of them is a change again. Nothing calls this.
-pub fn changes_lead_to_the_same_game(commands: [Command]) -> ProofOnly<Bool> {
-  claim result
-
-  var played = Game.new(0), loaded = Game.new(0)
-  for command in commands {
-    var next = copy loaded
-    (is_change, is_change_again) = obey_in_both(edit played, edit next, command)
-    if is_change != is_change_again { return proof_only(false) }
-    if is_change { loaded = next }
-  }
-
-  proof_only(is_same_but_for_refusals(played, loaded))
+// A claim can't call `Vault.play`, which edits the room, so this plays the move on a copy.
+fn outcome(take vault: Vault, action: Action) -> Outcome {
+  events = vault.play(action) catch refusal { return :refused(refusal) }
+  :played(vault, events)
 }
