@@ -79,28 +79,28 @@ pub fn Game.has_progress(self) -> Bool {
 }
 
 pub fn Game.play(edit self, action: Action) {
-  claim @differs_only_here(old self) and @here().given_up == (old self).here().given_up
+  spec was = (old self).here()
+
+  claim @differs_only_here(old self) and @here().given_up == was.given_up
 
   // A move does to the room just what `Vault.play` does, and is recorded with that turn's reports.
   // One that's refused takes no turn.
-  claim match outcome((old self).here().attempt.vault, action) {
+  claim match outcome(was.attempt.vault, action) {
     :played(vault, events) => @refusal is none
       and @here().attempt.vault == vault
       and @here().attempt.turns
-        == (old self).here().attempt.turns
-          + [Frozen.of(Turn { before: (old self).here().attempt.vault, events })]
-    :refused(refusal) => @refusal == refusal and @here() == (old self).here()
+        == was.attempt.turns + [Frozen.of(Turn { before: was.attempt.vault, events })]
+    :refused(refusal) => @refusal == refusal and @here() == was
   }
 
   // Only finishing a room stamps it. The finish that was just played becomes the best if it's the
   // first or is shorter, so the best score never gets worse.
   claim if @refusal is none
       and is_at_counter(@here().attempt.vault)
-      and not ((old self).here().best is some(best)
-        and best.turns.size <= @here().attempt.turns.size) {
+      and not (was.best is some(best) and best.turns.size <= @here().attempt.turns.size) {
     @stands_at_best()
   } else {
-    @here().best == (old self).here().best
+    @here().best == was.best
   }
 
   @refusal = none
@@ -118,15 +118,17 @@ fn Visit.play(edit self, action: Action) {
 
 // Takes back the latest turn, or at turn 0, the latest restart.
 pub fn Game.undo(edit self) {
-  claim @differs_only_here(old self) and @here().best == (old self).here().best
-  claim if (old self).here().attempt.turns.last() is some(turn) {
+  spec was = (old self).here()
+
+  claim @differs_only_here(old self) and @here().best == was.best
+  claim if was.attempt.turns.last() is some(turn) {
     @here().attempt.vault == turn.before
-      and @here().attempt.turns + [turn] == (old self).here().attempt.turns
-      and @here().given_up == (old self).here().given_up
-  } else if (old self).here().given_up.last() is some(latest) {
-    @as_given_up() == latest and @here().given_up + [latest] == (old self).here().given_up
+      and @here().attempt.turns + [turn] == was.attempt.turns
+      and @here().given_up == was.given_up
+  } else if was.given_up.last() is some(latest) {
+    @as_given_up() == latest and @here().given_up + [latest] == was.given_up
   } else {
-    @here() == (old self).here()
+    @here() == was
   }
 
   @refusal = none
@@ -140,14 +142,16 @@ pub fn Game.undo(edit self) {
 }
 
 pub fn Game.restart(edit self) {
-  claim @differs_only_here(old self) and @here().best == (old self).here().best
+  spec was = (old self).here()
+
+  claim @differs_only_here(old self) and @here().best == was.best
   claim @here().attempt == Attempt { vault: rooms[@room_index].start }
 
   // The attempt is kept for undo. At turn 0 there's none to give up.
-  claim if (old self).here().attempt.turns.is_empty() {
-    @here() == (old self).here()
+  claim if was.attempt.turns.is_empty() {
+    @here() == was
   } else {
-    @here().given_up == (old self).here().given_up + [(old self).as_given_up()]
+    @here().given_up == was.given_up + [(old self).as_given_up()]
   }
 
   refusal = @refusal.take()
@@ -160,21 +164,21 @@ pub fn Game.restart(edit self) {
 
 // Puts the best finish in place of the attempt, which is given up just as by a restart.
 pub fn Game.bring_back_best(edit self) {
-  claim @differs_only_here(old self) and @here().best == (old self).here().best
-  claim if (old self).here().best is none or (old self).stands_at_best() {
+  spec was = (old self).here()
+
+  claim @differs_only_here(old self) and @here().best == was.best
+  claim if was.best is none or (old self).stands_at_best() {
     self == old self
   } else {
     @stands_at_best()
       and @refusal is none
       and @here().given_up
-        == (old self).here().given_up
-          + if (old self).here().attempt.turns.is_empty() { [] } else { [(old self).as_given_up()] }
+        == was.given_up + if was.attempt.turns.is_empty() { [] } else { [(old self).as_given_up()] }
   }
 
   // A stamped room ends up at the counter, on the turn that the heading gives as its best score.
-  claim if (old self).here().best is not none {
-    is_at_counter(@here().attempt.vault)
-      and (old self).here().best_score() == @here().attempt.turns.size
+  claim if was.best is not none {
+    is_at_counter(@here().attempt.vault) and was.best_score() == @here().attempt.turns.size
   }
 
   best = @visit().best else return
