@@ -119,6 +119,15 @@ spec fn is_undisturbed(earlier: [Lying], floor: [Lying]) -> Bool {
   }
 }
 
+// Whether all that's on a floor lay in the same spot on an earlier one, packed the same.
+spec fn was_all_loose(floor: [Lying], earlier: [Lying]) -> Bool {
+  every lying in floor {
+    any was in earlier {
+      was.spot == lying.spot and is_same_load(was.thing, lying.thing)
+    }
+  }
+}
+
 // Whether this is the bag that the clerk lifts or relabels.
 spec fn is_handled(lying: Lying, vault: Vault, action: Action) -> Bool {
   action is :exchange | :swap_labels
@@ -137,23 +146,37 @@ spec fn is_taken_up(lying: Lying, vault: Vault, action: Action) -> Bool {
 
 // Plays one turn, or fails with a Refusal. The clerk acts, and then the open bag does. No action
 // changes what any bag holds, so labels are judged against the contents at the start of the turn.
+//
+// The claims come in six groups: refusals, keeping, swallowing, spilling, the floor and reports.
 pub fn Vault.play(edit self, action: Action) -> List<Event> {
-  // No item, bag or label is ever duplicated or lost.
-  claim every entry: Entry { @census(entry) == (old self).census(entry) }
-  claim if fails { identical(self, old self) }
-
-  // Nothing goes into or out of a bag without a report of it.
-  claim if succeeds and not result.any(event => is_bags_doing(event)) {
-    every thing: Thing { @loose(thing) == (old self).loose(thing) }
+  // Refusals. A move is refused just when there's a reason, and the reason that's given is true,
+  // so an inspector stops nobody without cause. A refused move changes nothing.
+  claim if fails Refusal(refusal) { is_reason(refusal, old self, action) }
+  claim if succeeds {
+    every refusal: Refusal { not is_reason(refusal, old self, action) }
   }
 
-  // The label in a report is the one in hand, and it describes all that was swallowed. The bag and
-  // its meal were judged with the contents that they had at the start of the turn.
+  claim if fails { identical(self, old self) }
+
+  // In any other move, the clerk goes where the player said.
+  claim if succeeds {
+    @clerk == if action is :walk(direction) { (old @clerk).toward(direction) } else { old @clerk }
+  }
+
+  // Keeping. No item, bag or label is duplicated or lost, and the walls and inspectors stay put.
+  claim every entry: Entry { @census(entry) == (old self).census(entry) }
+  claim @plan == old @plan
+
+  // Swallowing. The bag in a report is the one in hand, and gains just its meal. All else on the
+  // floor was already out of the bags.
   claim if succeeds and result.last() is some(:swallowed(bag, meal)) {
-    @hand is some(fed)
-      and fed.label == bag.label
-      and fed.contents == bag.contents + meal
-      and old @hand is some(held)
+    @hand == Bag { ..bag, contents: bag.contents + meal } and was_all_loose(@floor, old @floor)
+  }
+
+  // The meal was within reach, and the label describes all of it. The bag and its meal were judged
+  // with the contents that they had at the start of the turn.
+  claim if succeeds and result.last() is some(:swallowed(bag, meal)) {
+    old @hand is some(held)
       and is_same_load(:bag(held), :bag(bag))
       and not fits_own_label(bag)
       and every thing in meal {
@@ -163,8 +186,39 @@ pub fn Vault.play(edit self, action: Action) -> List<Event> {
       }
   }
 
-  // All else on the floor stays where it is and as it is, even if it's just like something that
-  // was swallowed.
+  // An open bag leaves nothing within reach that its label describes.
+  claim if succeeds and @is_open and @hand is some(held) {
+    every lying in @floor {
+      not (is_within_reach(@clerk, lying.spot) and fits(lying.thing, held.label))
+    }
+  }
+
+  // Spilling. An open bag that fits its own label swallows nothing, spills all that it holds, and
+  // falls shut. It turns inside out, or back, just when the label contradicts itself.
+  claim if succeeds and self_swallower(old self, action) is some(bag) {
+    @hand == Bag { ..bag, contents: [], is_inside_out: bag.is_inside_out != is_contradiction(bag) }
+      and not @is_open
+      and is_undisturbed(old @floor, @floor)
+      and @floor.map(lying => lying.thing)[(old @floor).size..] == bag.contents
+      and result.last() is some(:spilled(_) | :everted(_))
+  }
+
+  // A path of floor leads from the clerk to each thing that a turn spills.
+  claim if succeeds and self_swallower(old self, action) is not none {
+    every lying in @floor[(old @floor).size..] { @plan.floor_around(@clerk).has(lying.spot) }
+  }
+
+  // No other bag spills. Unless it has swallowed, the bag in hand is just as the clerk left it.
+  claim if succeeds and self_swallower(old self, action) is none {
+    @is_open == (open_bag(old self, action) is not none)
+      and if result.last() is not some(:swallowed(_, _)) {
+        @hand == bag_in_hand(old self, action)
+          and every event in result { not is_bags_doing(event) }
+      }
+  }
+
+  // The floor. What isn't handled or swallowed stays where it is and as it is, even if it's just
+  // like something that was swallowed.
   claim if succeeds {
     every lying: Lying {
       is_taken_up(lying, old self, action) or @floor.count_of(lying) >= (old @floor).count_of(lying)
@@ -181,48 +235,7 @@ pub fn Vault.play(edit self, action: Action) -> List<Event> {
     }
   }
 
-  // A path of floor leads from the clerk to each thing that a turn spills.
-  claim if succeeds and self_swallower(old self, action) is not none {
-    every lying in @floor[(old @floor).size..] { @plan.floor_around(@clerk).has(lying.spot) }
-  }
-
-  // An open bag leaves nothing within reach that its label describes.
-  claim if succeeds and @is_open and @hand is some(held) {
-    every lying in @floor {
-      not (is_within_reach(@clerk, lying.spot) and fits(lying.thing, held.label))
-    }
-  }
-
-  // An open bag that fits its own label swallows nothing, spills all that it holds, and falls shut.
-  // It turns inside out, or back, just when the label contradicts itself. The turn says so.
-  claim if succeeds and self_swallower(old self, action) is some(bag) {
-    @hand == Bag { ..bag, contents: [], is_inside_out: bag.is_inside_out != is_contradiction(bag) }
-      and not @is_open
-      and is_undisturbed(old @floor, @floor)
-      and @floor.map(lying => lying.thing)[(old @floor).size..] == bag.contents
-      and result.last() is some(:spilled(_) | :everted(_))
-  }
-
-  // In any other turn nothing spills. The bag in hand gains its meal, if one is reported, and
-  // whatever is on the floor was already out of the bags, packed just as it is now.
-  claim if succeeds and self_swallower(old self, action) is none {
-    @is_open == (open_bag(old self, action) is not none)
-      and if result.last() is some(:swallowed(bag, meal)) {
-        @hand is some(fed)
-          and bag == Bag { ..fed, contents: bag.contents }
-          and fed.contents == bag.contents + meal
-          and every lying in @floor {
-            any was in old @floor {
-              was.spot == lying.spot and is_same_load(was.thing, lying.thing)
-            }
-          }
-      } else {
-        @hand == bag_in_hand(old self, action)
-          and every event in result { not is_bags_doing(event) }
-      }
-  }
-
-  // Every report is true, and only the last can be of a swallowing or a spill.
+  // Reports. Every one is true, and only the last can be of a swallowing or a spill.
   claim if succeeds {
     every at, event in result {
       is_true_report(event, old self, action)
@@ -237,34 +250,15 @@ pub fn Vault.play(edit self, action: Action) -> List<Event> {
     }
   }
 
-  // An inspector stops nobody without cause.
-  claim if fails Refusal.stopped(inspector, _) {
-    @hand is some(held) and inspector.objects_to(:bag(held))
+  // Nor does anything that goes into or out of a bag.
+  claim if succeeds and not result.any(event => is_bags_doing(event)) {
+    every thing: Thing { @loose(thing) == (old self).loose(thing) }
   }
-
-  // A move is refused just when there's a reason, and the reason that's given is true.
-  claim if fails Refusal(refusal) { is_reason(refusal, old self, action) }
-  claim if succeeds {
-    every refusal: Refusal { not is_reason(refusal, old self, action) }
-  }
-
-  // The clerk goes where the player said, and the walls and the inspectors stay put.
-  claim if succeeds {
-    @clerk == if action is :walk(direction) { (old @clerk).toward(direction) } else { old @clerk }
-  }
-
-  claim @plan == old @plan
 
   var events = @act(action)
 
   // What an open bag finds on the floor was there, packed the same, at the start of the turn.
-  prove if @is_open {
-    every lying in @floor {
-      any was in old @floor {
-        was.spot == lying.spot and is_same_load(was.thing, lying.thing)
-      }
-    }
-  }
+  prove if @is_open { was_all_loose(@floor, old @floor) }
 
   if @feed() is some(event) { events.push(event) }
   events
