@@ -404,11 +404,7 @@ fn Vault.open_or_shut(edit self) -> Event {
 
 // Gives the open bag its part of the turn.
 fn Vault.feed(edit self) -> Event? {
-  claim if not old @is_open { result is none and identical(self, old self) }
-  claim if result is some(event) { is_bags_doing(event) } else { identical(self, old self) }
-
-  // An open bag that fits its own label spills everything, and swallows nothing. It turns inside
-  // out just when the label contradicts itself.
+  // This repeats what `play` claims of spilling, whose proof needs it.
   claim if old @is_open and old @hand is some(held) and fits_own_label(held) {
     @hand is some(limp)
       and limp.contents.is_empty()
@@ -416,12 +412,12 @@ fn Vault.feed(edit self) -> Event? {
       and @floor.map(lying => lying.thing) == (old @floor).map(lying => lying.thing) + held.contents
   }
 
-  // No other bag spills.
-  claim if result is some(:spilled(bag) | :everted(bag)) {
-    old @hand == bag and fits_own_label(bag)
-  }
+  // The proof of `play` needs none of the rest. They say more than its claims do, since those have
+  // to allow for what the clerk has just done. First, with no report nothing changes at all.
+  claim if not old @is_open { result is none and identical(self, old self) }
+  claim if result is some(event) { is_bags_doing(event) } else { identical(self, old self) }
 
-  // A meal comes from the floor within reach.
+  // A meal is exactly what lay within reach, down to the labels on its bags.
   claim if result is some(:swallowed(bag, meal)) {
     every thing in meal {
       fits(thing, bag.label)
@@ -429,14 +425,7 @@ fn Vault.feed(edit self) -> Event? {
     }
   }
 
-  // An open bag leaves nothing within reach that its label describes.
-  claim if @is_open and @hand is some(held) {
-    every lying in @floor {
-      not (is_within_reach(@clerk, lying.spot) and fits(lying.thing, held.label))
-    }
-  }
-
-  // It takes nothing else from the floor.
+  // Nothing else leaves the floor, not even a bag that has just been relabeled.
   claim every lying: Lying {
     (old @is_open
         and old @hand is some(held)
