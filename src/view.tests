@@ -2,7 +2,18 @@
 import ./random_play { Detour }
 import ./screen { Picture, caption, orders }
 import ./solutions { solutions }
-import ./window { Window, way_on }
+import ./window { Window, asked, way_on }
+
+const readme: [u8] = embed "../README.md"
+
+test "the example in README.md runs as shown" {
+  var window = Window()
+  expect readme.contains("```\n{window.press("dd sasse").trim_end()}\n```")
+  expect window.press("dddwwwddssddwsss").contains("The ticket is stamped")
+  expect window.press("\r").starts_with("2. ") and window.press("q").contains(asked)
+  _ = window.press("y")
+  expect window.has_quit()
+}
 
 test "the screen says where each bag is, and what the clerk did with it" {
   var window = Window()
