@@ -178,7 +178,7 @@ fn read_save(file: io.File) -> Reading {
   journal = Journal.read(contents)
   sealed_size = sealed_size_of(contents)
 
-  // Only a file's first header has a seal of 0. That's written with no sync, so it's in doubt too.
+  // A seal of 0 means that no sitting has ended well, so even the header may not be synced.
   synced_size = if sealed_size == 0 { 0 } else { header_size + sealed_size }
   Reading { journal, sealed_size, is_in_doubt: contents.size > synced_size, stat }
 }
